@@ -1,0 +1,134 @@
+// Points, spans and painted discs on the kite. All measures are whole numbers of hands, and
+// distances are compared by their squares, so nothing here is rounded.
+
+pub const ring_radius = 65
+
+// Measured from the middle of the kite, with x to the right and y upward.
+pub type Coordinate = Int where -ring_radius <= it <= ring_radius
+pub data Point { x: Coordinate, y: Coordinate }
+
+pub type Length = Int where 1 <= it <= 2 * ring_radius
+pub data Disc { center: Point, radius: Length }
+
+// A joint is a lashing point. Players call joint 0 A, joint 1 B, and so on.
+pub type Joint = Int where 0 <= it < 26
+
+// Two different joints, which a pole could join.
+pub data Span { from: Joint, to: Joint } where from < to
+
+pub fn letter(joint: Joint) -> Char { Char(u8(Int('A') + joint)) }
+
+pub fn Span.name(self) -> Text { "{letter(@from)}{letter(@to)}" }
+
+// Reads two different letters, in either order and either case.
+pub fn Span.parse(word: Str) -> Span? {
+  [first, second] = word.bytes else return none
+  a = try Joint.of(Int(first.lower_ascii()) - Int('a'))
+  b = try Joint.of(Int(second.lower_ascii()) - Int('a'))
+  if a == b { none } else { Span { from: min(a, b), to: max(a, b) } }
+}
+
+pub fn all_spans(joint_count: Size) -> List<Span> {
+  var spans = List<Span>()
+  for from in 0..joint_count {
+    for to in from + 1..joint_count { spans.push(Span { from, to }) }
+  }
+
+  spans
+}
+
+pub fn squared_distance(a: Point, b: Point) -> Int {
+  (a.x - b.x) * (a.x - b.x) + (a.y - b.y) * (a.y - b.y)
+}
+
+// The shortest whole length that reaches from a to b.
+pub fn length_needed(a: Point, b: Point) -> Int {
+  claim result >= 0 and result * result >= squared_distance(a, b)
+  claim result == 0 or (result - 1) * (result - 1) < squared_distance(a, b)
+
+  squared = squared_distance(a, b)
+  root = squared.isqrt()
+  if root * root == squared { root } else { root + 1 }
+}
+
+// Whether the disc holds the place that is part/whole of the way from a to b. Its edge counts.
+pub spec fn covers(disc: Disc, a: Point, b: Point, part: Int, whole: Int) -> Bool {
+  x = whole * (a.x - disc.center.x) + part * (b.x - a.x)
+  y = whole * (a.y - disc.center.y) + part * (b.y - a.y)
+  x * x + y * y <= whole * whole * disc.radius * disc.radius
+}
+
+// Whether a straight pole from a to b would touch the disc.
+pub fn Disc.is_crossed(self, a: Point, b: Point) -> Bool {
+  claim every part: Size, whole: Size {
+    if 0 < whole and part <= whole and covers(self, a, b, part, whole) { result }
+  } by {
+    nearest_is_covered(self, a, b, part, whole)
+  }
+
+  (dx, dy) = (b.x - a.x, b.y - a.y)
+  (cx, cy) = (@center.x - a.x, @center.y - a.y)
+  along = cx * dx + cy * dy
+  across = cx * dy - cy * dx
+
+  // The nearest place to the center is one of the ends, or the foot of the perpendicular.
+  if along <= 0 { return squared_distance(a, @center) <= @radius * @radius }
+  if along >= squared_distance(a, b) { return squared_distance(b, @center) <= @radius * @radius }
+  across * across <= @radius * @radius * squared_distance(a, b)
+}
+
+// The three cases of `is_crossed`, for any one place along the pole.
+proof fn nearest_is_covered(disc: Disc, a: Point, b: Point, part: Int, whole: Int) {
+  require 0 <= part <= whole, whole > 0, covers(disc, a, b, part, whole)
+
+  (dx, dy) = (b.x - a.x, b.y - a.y)
+  (cx, cy) = (disc.center.x - a.x, disc.center.y - a.y)
+  along = cx * dx + cy * dy
+  across = cx * dy - cy * dx
+  claim if along <= 0 {
+    squared_distance(a, disc.center) <= disc.radius * disc.radius
+  }
+
+  claim if along >= squared_distance(a, b) {
+    squared_distance(b, disc.center) <= disc.radius * disc.radius
+  }
+
+  claim across * across <= disc.radius * disc.radius * squared_distance(a, b)
+
+  end_is_nearest(cx, cy, dx, dy, disc.radius, part, whole)
+  end_is_nearest(cx - dx, cy - dy, -dx, -dy, disc.radius, whole - part, whole)
+  foot_is_nearest(cx, cy, dx, dy, disc.radius, part, whole)
+}
+
+// In these lemmas the pole runs from (0, 0) to (dx, dy), and the disc's center is (cx, cy).
+spec fn squared_gap(cx: Int, cy: Int, dx: Int, dy: Int, part: Int, whole: Int) -> Int {
+  (part * dx - whole * cx) * (part * dx - whole * cx)
+    + (part * dy - whole * cy) * (part * dy - whole * cy)
+}
+
+proof fn end_is_nearest(cx: Int, cy: Int, dx: Int, dy: Int, radius: Int, part: Int, whole: Int) {
+  require part >= 0, whole > 0
+  require squared_gap(cx, cy, dx, dy, part, whole) <= whole * whole * radius * radius
+  claim if cx * dx + cy * dy <= 0 { cx * cx + cy * cy <= radius * radius }
+
+  if cx * dx + cy * dy <= 0 {
+    mul_nonnegative(part * whole, -(cx * dx + cy * dy))
+    mul_nonnegative(part * part, dx * dx + dy * dy)
+    prove whole * whole * (cx * cx + cy * cy) <= whole * whole * radius * radius
+  }
+}
+
+proof fn foot_is_nearest(cx: Int, cy: Int, dx: Int, dy: Int, radius: Int, part: Int, whole: Int) {
+  require whole > 0
+  require squared_gap(cx, cy, dx, dy, part, whole) <= whole * whole * radius * radius
+
+  across = cx * dy - cy * dx
+  length = dx * dx + dy * dy
+  claim across * across <= radius * radius * length
+
+  gap = squared_gap(cx, cy, dx, dy, part, whole)
+  slide = part * length - whole * (cx * dx + cy * dy)
+  prove gap * length == slide * slide + whole * whole * across * across
+  mul_monotonic(gap, whole * whole * radius * radius, length)
+  prove whole * whole * across * across <= whole * whole * radius * radius * length
+}

@@ -1,0 +1,4 @@
+#!/bin/sh
+set -eu
+
+"$PROGRAM" | grep -q 'Brace the Giant Kite'
