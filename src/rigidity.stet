@@ -1,0 +1,154 @@
+// Decides whether a frame can flex. A motion gives each joint a velocity: unknown 2j is joint j's
+// speed to the right, and unknown 2j + 1 its speed upward. A pole resists any motion that would
+// change the distance between its ends.
+import big { Integer }
+import ./geometry { Joint, Point, Span, all_spans }
+import ./linear { Unknowns, entry, is_all_zero, left_side, solves }
+
+part rigidity_proofs
+
+// How fast the span's length changes in this motion, times that length.
+pub spec fn stretch(points: [Point], span: Span, motion: Unknowns) -> Int {
+  if span.to >= points.size { return 0 }
+  (a, b) = (points[span.from], points[span.to])
+  (b.x - a.x) * (motion.at(2 * span.to) - motion.at(2 * span.from))
+    + (b.y - a.y) * (motion.at(2 * span.to + 1) - motion.at(2 * span.from + 1))
+}
+
+pub spec fn is_unresisted(points: [Point], poles: [Span], motion: Unknowns) -> Bool {
+  every pole in poles { stretch(points, pole, motion) == 0 }
+}
+
+// Sliding or turning the whole kite keeps its shape.
+pub spec fn keeps_shape(points: [Point], motion: Unknowns) -> Bool {
+  every span: Span { stretch(points, span, motion) == 0 }
+}
+
+pub spec fn is_stiff(points: [Point], poles: [Span]) -> Bool {
+  every motion: Unknowns {
+    if is_unresisted(points, poles, motion) { keeps_shape(points, motion) }
+  }
+}
+
+pub spec fn is_flex(points: [Point], poles: [Span], flex: Flex) -> Bool {
+  is_unresisted(points, poles, flex.motion()) and not keeps_shape(points, flex.motion())
+}
+
+pub type Flex { speeds: List<Integer> }
+
+pub spec fn Flex.motion(self) -> Unknowns {
+  Unknowns { values: @speeds.map(speed => speed.value()) }
+}
+
+pub fn Flex.velocity(self, joint: Joint) -> (Integer, Integer) {
+  (@speeds[2 * joint], @speeds[2 * joint + 1])
+}
+
+pub fn Flex.moves(self, joint: Joint) -> Bool {
+  not @speeds[2 * joint].is_zero() or not @speeds[2 * joint + 1].is_zero()
+}
+
+// Whether a pole on this span would resist the flex.
+pub fn Flex.strains(self, points: [Point], span: Span) -> Bool {
+  claim result == (stretch(points, span, @motion()) != 0)
+
+  (a, b) = (points[span.from], points[span.to])
+  rightward = @speeds[2 * span.to].sub(@speeds[2 * span.from])
+  upward = @speeds[2 * span.to + 1].sub(@speeds[2 * span.from + 1])
+  not rightward.mul_int(b.x - a.x).add(upward.mul_int(b.y - a.y)).is_zero()
+}
+
+// Returns the independent ways in which the frame can flex. To leave out sliding and turning, they
+// keep the first joint of `held` still, and don't turn that span. The joints mustn't all be in
+// line.
+pub fn flexes(points: [Point], poles: [Span], held: Span = Span { from: 0, to: 1 }) -> List<Flex> {
+  require held.to < points.size, points[held.from] != points[held.to]
+  claim if result.is_empty() { is_stiff(points, poles) }
+  claim every flex in result { is_flex(points, poles, flex) }
+
+  found = linear.solutions(equations(points, poles, held), 2 * points.size)
+  prove every motion: Unknowns {
+    if found.is_empty() and is_unresisted(points, poles, motion) { keeps_shape(points, motion) }
+  } by {
+    steadying(points, poles, held, motion)
+  }
+
+  found.map(speeds => checked(points, poles, Flex { speeds }))
+}
+
+fn checked(points: [Point], poles: [Span], take flex: Flex) -> Flex {
+  claim is_flex(points, poles, result)
+
+  if poles.any(pole => flex.strains(points, pole)) {
+    panic("a pole resists the flex that was found")
+  }
+
+  if not all_spans(points.size).any(span => flex.strains(points, span)) {
+    panic("the flex that was found doesn't change the shape")
+  }
+
+  flex
+}
+
+spec fn is_held(points: [Point], held: Span, motion: Unknowns) -> Bool {
+  held.to < points.size
+    and motion.at(2 * held.from) == 0
+    and motion.at(2 * held.from + 1) == 0
+    and (points[held.to].x - points[held.from].x) * motion.at(2 * held.to + 1)
+      == (points[held.to].y - points[held.from].y) * motion.at(2 * held.to)
+}
+
+// Three equations that hold the kite in place, and then one for each pole.
+fn equations(points: [Point], poles: [Span], held: Span) -> List<List<Integer>> {
+  claim every motion: Unknowns {
+    if is_held(points, held, motion) and is_unresisted(points, poles, motion) {
+      solves(result, motion, 2 * points.size)
+    }
+  }
+
+  (a, b) = (points[held.from], points[held.to])
+  holds: List<List<Integer>> = [
+    equation(points.size, held, 1, 0, 0, 0),
+    equation(points.size, held, 0, 1, 0, 0),
+    equation(points.size, held, 0, 0, a.y - b.y, b.x - a.x),
+  ]
+
+  holds + poles.map(pole => pole_equation(points, pole))
+}
+
+fn pole_equation(points: [Point], pole: Span) -> List<Integer> {
+  claim every motion: Unknowns {
+    left_side(result, motion, 2 * points.size) == stretch(points, pole, motion)
+  }
+
+  (a, b) = (points[pole.from], points[pole.to])
+  equation(points.size, pole, a.x - b.x, a.y - b.y, b.x - a.x, b.y - a.y)
+}
+
+// An equation with these coefficients for the speeds at the span's two ends, and zero for the rest.
+fn equation(
+  joint_count: Size,
+  span: Span,
+  from_x: Int,
+  from_y: Int,
+  to_x: Int,
+  to_y: Int,
+) -> List<Integer> {
+  require span.to < joint_count
+  claim every motion: Unknowns {
+    left_side(result, motion, 2 * joint_count)
+      == from_x * motion.at(2 * span.from)
+        + from_y * motion.at(2 * span.from + 1)
+        + to_x * motion.at(2 * span.to)
+        + to_y * motion.at(2 * span.to + 1)
+  } by {
+    four_terms(result, span, motion, 2 * joint_count)
+  }
+
+  var row = List.filled(2 * joint_count, Integer.from_int(0))
+  row[2 * span.from] = Integer.from_int(from_x)
+  row[2 * span.from + 1] = Integer.from_int(from_y)
+  row[2 * span.to] = Integer.from_int(to_x)
+  row[2 * span.to + 1] = Integer.from_int(to_y)
+  row
+}
