@@ -1,0 +1,124 @@
+// A kite with the braces that the player has lashed on so far.
+import ./geometry { Length, Span, squared_distance }
+import ./kite { Kite }
+
+// `uses` has one place for each spare in the bundle, so no spare can be in two places.
+pub type Frame { pub readonly kite: Frozen<Kite>, pub readonly uses: List<Span?> }
+  claim @uses.size == @kite.bundle.size
+  claim every spare, use in @uses {
+    if use is some(span) {
+      is_open(@kite, span) and reaches(@kite, @kite.bundle[spare], span)
+    }
+  }
+  claim every i in 0..@uses.size {
+    every j in 0..@uses.size { i == j or @uses[i] is none or @uses[i] != @uses[j] }
+  }
+
+pub spec fn is_open(kite: Kite, span: Span) -> Bool {
+  span.to < kite.points.size and not kite.fixed.has(span) and every painting in kite.paintings {
+    not painting.disc.is_crossed(kite.points[span.from], kite.points[span.to])
+  }
+}
+
+pub spec fn reaches(kite: Kite, length: Length, span: Span) -> Bool {
+  span.to < kite.points.size
+    and squared_distance(kite.points[span.from], kite.points[span.to]) <= length * length
+}
+
+pub type Refusal =
+  | no_such_joint
+  | already_there
+  | crosses(painting: Text)
+  | bundle_empty
+  | too_far(longest_left: Length)
+
+pub fn Frame.new(take kite: Kite) -> Frame {
+  uses = List<Span?>.filled(kite.bundle.size, none)
+  Frame { kite: Frozen.of(kite), uses }
+}
+
+pub fn Frame.braces(self) -> List<Span> { @uses.filter_map(use => use) }
+
+pub fn Frame.poles(self) -> List<Span> {
+  claim every span: Span {
+    result.has(span) == (@kite.fixed.has(span) or @uses.has(span))
+  }
+
+  @kite.fixed + @braces()
+}
+
+// The lengths of the unused spares, shortest first.
+pub fn Frame.spares_left(self) -> List<Length> {
+  var left = List<Length>()
+  for spare, use in @uses {
+    if use is none { left.push(@kite.bundle[spare]) }
+  }
+
+  left
+}
+
+// The shortest unused spare that reaches across the span.
+pub fn Frame.spare_for(self, span: Span) -> Size? {
+  require span.to < @kite.points.size
+  claim if result is some(spare) {
+    spare < @uses.size and @uses[spare] is none and reaches(@kite, @kite.bundle[spare], span)
+  }
+
+  claim if result is none {
+    every spare, use in @uses {
+      use is not none or not reaches(@kite, @kite.bundle[spare], span)
+    }
+  }
+
+  for spare, use in @uses {
+    if use is none and is_long_enough(@kite, spare, span) { return spare }
+  }
+
+  none
+}
+
+pub fn Frame.lash(edit self, span: Span) {
+  claim succeeds
+    == (is_open(@kite, span)
+      and not (old @uses).has(span)
+      and any spare, use in old @uses { use is none and reaches(@kite, @kite.bundle[spare], span) })
+  claim if succeeds {
+    any spare, use in old @uses {
+      use is none and @uses == (old @uses).with_item_at(spare, span)
+    }
+  }
+
+  claim if fails { @uses == old @uses }
+  claim identical(@kite, old @kite)
+
+  if span.to >= @kite.points.size { fail Refusal.no_such_joint }
+  if @kite.fixed.has(span) or @uses.has(span) { fail Refusal.already_there }
+  if @kite.painting_across(span) is some(painting) { fail Refusal.crosses(painting.name) }
+  spare = @spare_for(span) else {
+    longest = @spares_left().last() else fail Refusal.bundle_empty
+    fail Refusal.too_far(longest)
+  }
+
+  @uses[spare] = span
+}
+
+// Takes off a brace, and returns false if there's none there. Braces on longer spares then move
+// down to the freed one where it reaches, so that the order of play never wastes a long spare.
+pub fn Frame.unlash(edit self, span: Span) -> Bool {
+  var freed = @uses.find(span) else return false
+  @uses[freed] = none
+  for spare in freed + 1..@uses.size {
+    if @uses[spare] is some(other) and is_long_enough(@kite, freed, other) {
+      @uses.swap(freed, spare)
+      freed = spare
+    }
+  }
+
+  true
+}
+
+fn is_long_enough(kite: Kite, spare: Size, span: Span) -> Bool {
+  claim result == reaches(kite, kite.bundle[spare], span)
+
+  kite.length(span) <= kite.bundle[spare]
+}

@@ -1,0 +1,44 @@
+// A puzzle as it's handed to the player.
+import ./geometry { Disc, Length, Point, Span, all_spans, length_needed, ring_radius }
+
+// A storm kite has to stay stiff after losing any one pole.
+pub type Weather = calm | storm
+
+pub data Painting { name: Text, disc: Disc }
+
+pub data Kite {
+  name: Text,
+  story: Text,
+  weather: Weather = :calm,
+  points: List<Point>,
+  fixed: List<Span>,
+  paintings: List<Painting> = [],
+  bundle: List<Length>,
+} where 3 <= points.size <= 26, bundle.is_sorted(), fixed.all(pole => pole.to < points.size)
+
+// The 36 places on the ring whose coordinates are whole, clockwise from the top.
+pub fn ring_place(number: Int) -> Point {
+  require 0 <= number < 36
+
+  x = [0, 16, 25, 33, 39, 52, 56, 60, 63][number % 9]
+  y = (ring_radius * ring_radius - x * x).isqrt()
+  match number / 9 {
+    0 => Point { x, y }
+    1 => Point { x: y, y: -x }
+    2 => Point { x: -x, y: -y }
+    else => Point { x: -y, y: x }
+  }
+}
+
+pub fn Kite.length(self, span: Span) -> Int { length_needed(@points[span.from], @points[span.to]) }
+
+pub fn Kite.painting_across(self, span: Span) -> read Painting? {
+  @paintings.first_where(painting => painting.disc.is_crossed(@points[span.from], @points[span.to]))
+}
+
+// The spans that have no fixed pole and are clear of the paint, shortest first.
+pub fn Kite.clear_spans(self) -> List<Span> {
+  all_spans(@points.size)
+    .filter(span => not @fixed.has(span) and @painting_across(span) is none)
+    .sorted_by(span => @length(span))
+}
