@@ -1,41 +1,32 @@
 import ./geometry { all_spans }
-import ./samples { hexagon, span, spans }
-
-fn braced(names: Str) -> Frame {
-  var frame = Frame.new(hexagon())
-  for brace in spans(names) {
-    frame.lash(brace) catch _ { panic("refused") }
-  }
-
-  frame
-}
+import ./samples { braced, hexagon, span, spans }
 
 test "a brace takes the shortest spare that reaches" {
-  expect braced("AB").spares_left() == [112, 112, 130]
-  expect braced("BF").spares_left() == [70, 112, 130]
-  expect braced("AC").spares_left() == [70, 112, 112]
+  expect braced(hexagon(), "AB").spares_left() == [112, 112, 130]
+  expect braced(hexagon(), "BF").spares_left() == [70, 112, 130]
+  expect braced(hexagon(), "AC").spares_left() == [70, 112, 112]
 }
 
 test "each refusal says why" {
-  var frame = braced("AC")
+  var frame = braced(hexagon(), "AC")
   expect frame.lash(span("AG")) fails :no_such_joint
   expect frame.lash(span("BC")) fails :already_there
   expect frame.lash(span("AC")) fails :already_there
   expect frame.lash(span("AD")) fails :crosses("sun")
   expect frame.lash(span("BD")) fails :too_far(112)
 
-  var full = braced("AB BF CE BD")
+  var full = braced(hexagon(), "AB BF CE BD")
   expect full.lash(span("DF")) fails :bundle_empty
 }
 
 test "only a brace can be taken off" {
-  var frame = braced("AC")
+  var frame = braced(hexagon(), "AC")
   expect not frame.unlash(span(each("BC", "BD", "YZ")))
   expect frame.braces() == spans("AC")
 }
 
 test "taking off a brace frees the longest spare that it can" {
-  var frame = braced("BF CE AC")
+  var frame = braced(hexagon(), "BF CE AC")
   expect frame.unlash(span("BF"))
   expect frame.spares_left() == [70, 112]
 

@@ -1,4 +1,5 @@
 // Kites and helpers that several modules' tests share.
+import ./frame { Frame }
 import ./geometry { Disc, Point, Span }
 import ./kite { Kite, Painting, ring_place }
 
@@ -18,3 +19,28 @@ pub fn hexagon() -> Kite {
     bundle: [70, 112, 112, 130],
   }
 }
+
+pub fn braced(kite: Kite, names: Str) -> Frame {
+  var frame = Frame.new(kite)
+  for brace in spans(names) {
+    frame.lash(brace) catch _ { panic("a brace was refused") }
+  }
+
+  frame
+}
+
+// A way to brace each kite in the catalog. None of them came from this program's own search.
+pub const answers: List<Text> = [
+  "AC",
+  "AC AD",
+  "AC",
+  "CE AF CD",
+  "CH BD EG FG",
+  "AE GI FH GH",
+  "DF EG GI HJ CD",
+  "BE DF CE",
+  "AD BH FH FG",
+  "BE GI AC AH AB",
+  "BI AD FH GI HJ",
+  "AD CE IK DF GI HJ",
+]

@@ -1,15 +1,10 @@
 import ./geometry { Length }
 import ./kite { Kite, Weather }
-import ./samples { hexagon, spans }
+import ./samples { braced, hexagon, spans }
 
 fn verdict_for(weather: Weather, fixed: Str, braces: Str) -> Verdict {
   bundle: List<Length> = List.filled(9, Length(130))
-  var frame = Frame.new(Kite { ..hexagon(), weather, fixed: spans(fixed), paintings: [], bundle })
-  for brace in spans(braces) {
-    frame.lash(brace) catch _ { panic("refused") }
-  }
-
-  judge(frame)
+  judge(braced(Kite { ..hexagon(), weather, fixed: spans(fixed), paintings: [], bundle }, braces))
 }
 
 const rim = "AB BC CD DE EF AF"
