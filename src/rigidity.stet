@@ -44,8 +44,15 @@ pub fn Flex.velocity(self, joint: Joint) -> (Integer, Integer) {
   (@speeds[2 * joint], @speeds[2 * joint + 1])
 }
 
-pub fn Flex.moves(self, joint: Joint) -> Bool {
-  not @speeds[2 * joint].is_zero() or not @speeds[2 * joint + 1].is_zero()
+pub fn Flex.moving_joints(self) -> List<Joint> {
+  var joints = List<Joint>()
+  for joint in 0..@speeds.size / 2 {
+    if not @speeds[2 * joint].is_zero() or not @speeds[2 * joint + 1].is_zero() {
+      joints.push(joint)
+    }
+  }
+
+  joints
 }
 
 // Whether a pole on this span would resist the flex.
@@ -75,6 +82,22 @@ pub fn flexes(points: [Point], poles: [Span], held: Span = Span { from: 0, to: 1
 
   found.map(speeds => checked(points, poles, Flex { speeds }))
 }
+
+// The flexes to show a player: with whichever pole held still moves the fewest joints.
+pub fn clearest_flexes(points: [Point], poles: [Span]) -> List<Flex> {
+  claim if result.is_empty() { is_stiff(points, poles) }
+  claim every flex in result { is_flex(points, poles, flex) }
+
+  var best = flexes(points, poles)
+  for held in poles {
+    found = flexes(points, poles, held)
+    if clutter(found) < clutter(best) { best = found }
+  }
+
+  best.sorted_by(flex => flex.moving_joints().size)
+}
+
+fn clutter(found: [Flex]) -> Int { found.sum(flex => flex.moving_joints().size) }
 
 fn checked(points: [Point], poles: [Span], take flex: Flex) -> Flex {
   claim is_flex(points, poles, result)

@@ -15,8 +15,13 @@ expect count_flexes(square, "BC CD AD AC BD") == 0
 test "a square shears" {
   poles = ["AB", "BC", "CD", "AD"].filter_map(name => Span.parse(name))
   [flex] = flexes(points_at(square), poles) else panic("not one flex")
-  expect not flex.moves(0) and not flex.moves(1)
+  expect flex.moving_joints() == [2, 3]
   expect flex.velocity(2) == flex.velocity(3) and flex.velocity(2).1.is_zero()
+}
+
+test "the clearest flex keeps the stiff part still" {
+  poles = ["AB", "BC", "CD", "BD"].filter_map(name => Span.parse(name))
+  expect clearest_flexes(points_at(square), poles).map(flex => flex.moving_joints()) == [[0]]
 }
 
 test "a pole that's wasted in one part doesn't help another" {
