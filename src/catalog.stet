@@ -85,12 +85,12 @@ pub const kites: List<Kite> = [
     bundle: [80, 85, 85, 110, 125],
   },
   Kite {
-    name: "The Two Volcanoes",
+    name: "The Volcano",
     story: "Half of this frame could hold up a roof. The other half is mostly paper.",
     weather: :storm,
     points: ring([0, 4, 8, 10, 14, 18, 22, 26, 28, 32]),
     fixed: poles("AE AJ BC BE CD CE DE EF EJ FG GH HI IJ"),
-    paintings: [painting("Agua", 11, -43, 13), painting("Fuego", -14, -19, 14)],
+    paintings: [painting("hill", 11, -43, 13), painting("volcano", -14, -19, 14)],
     bundle: [80, 85, 95, 115, 120],
   },
   Kite {

@@ -1,0 +1,52 @@
+// Reads a line that the player typed.
+import ./geometry { Span }
+
+pub type Command =
+  | lash(List<Span>)
+  | remove(List<Span>)
+  | look
+  | kites
+  | kite(number: Int)
+  | next
+  | help
+  | quit
+
+pub const help = """
+  Lash spare poles between the lettered points until none of the points can shift.
+  A spare fits any span up to its length in hands. No pole may cross the paint (░).
+  Fixed poles are drawn solid and your braces dotted. Arrows show a flex.
+
+    AC            lash the shortest spare that reaches from A to C (or several: AC BD)
+    remove AC     take a brace off, and put it back in the bundle
+    look          draw the kite again
+    kites         list the kites
+    kite 3        go to a kite
+    next          go to the next kite
+    help          show this
+    quit          leave
+  """
+
+pub fn Command.parse(line: Str) -> Command? {
+  lowered = line.lower_ascii().replace(",", " ")
+  words = lowered.words().list()
+  match words {
+    [] | ["look"] => :look
+    ["kites"] => :kites
+    ["kite", number] => :kite(try number.to_int())
+    ["next"] => :next
+    ["help"] | ["?"] => :help
+    ["quit"] | ["exit"] => :quit
+    ["remove", ..] => :remove(try parse_spans(words[1..]))
+    ["lash" | "brace" | "add", ..] => :lash(try parse_spans(words[1..]))
+    else => :lash(try parse_spans(words))
+  }
+}
+
+// Reads one or more spans, or the two ends of one span with a space between them.
+fn parse_spans(words: [Str]) -> List<Span>? {
+  if words.is_empty() { return none }
+  if words is [from, to] and Span.parse("{from}{to}") is some(span) { return [span] }
+  var spans = List<Span>()
+  for word in words { spans.push(try Span.parse(word)) }
+  spans
+}

@@ -1,0 +1,73 @@
+// The words and pictures that the player sees.
+import unicode/wrapping
+import ./frame { Frame, Refusal }
+import ./geometry { Span, letter }
+import ./kite { Kite }
+import ./picture { Arrow }
+import ./scene { Scene }
+
+const width = 78.0
+
+pub fn paragraph(text: Str) -> Text {
+  wrapping.at_spaces(text, width, word => F64(word.char_count())).join("\n")
+}
+
+pub fn names(spans: [Span]) -> Text { spans.map(span => span.name()).join(" ") }
+
+pub fn introduction(kite: Kite, number: Int, count: Int) -> Text {
+  goal = match kite.weather {
+    :calm => "Make it stiff."
+    :storm => "Storm kite: it must stay stiff after losing any one pole."
+  }
+
+  "Kite {number} of {count}: {kite.name}\n{paragraph(kite.story)}\n{goal}"
+}
+
+pub fn view(frame: Frame, scene: Scene, has_color: Bool) -> Text {
+  shifts: List<Arrow> = if scene.flex() is some(flex) { picture.arrows(flex) } else { [] }
+  var lines = picture.draw(frame, shifts, scene.lost).lines(has_color)
+  lines.push("")
+  lines.push(bundle_line(frame))
+  lines.push(paragraph(verdict_line(scene)))
+  if not shifts.is_empty() { lines.push(paragraph(flex_line(scene, shifts))) }
+  if scene.verdict is not :ready and frame.spares_left().is_empty() {
+    lines.push("The bundle is empty. Type remove and a brace's letters to try it elsewhere.")
+  }
+
+  lines.join("\n")
+}
+
+fn bundle_line(frame: Frame) -> Text {
+  var entries = List<Text>()
+  for spare, use in frame.uses {
+    length = frame.kite.bundle[spare]
+    entries.push(if use is some(span) { "[{length} on {span.name()}]" } else { "{length}" })
+  }
+
+  "Spares: {entries.join(" ")}"
+}
+
+fn verdict_line(scene: Scene) -> Text {
+  match scene.verdict {
+    :ready => "Nothing shifts. The ropes tighten, the crowd roars, and up it goes!"
+    :loose => "The frame flexes."
+    :fragile(weak) => "The frame is stiff, but it can't afford to lose: {names(weak)}."
+  }
+}
+
+fn flex_line(scene: Scene, shifts: [Arrow]) -> Text {
+  subject = if scene.lost is some(pole) { "Without {pole.name()} (×) it" } else { "It" }
+  moves = shifts.map(arrow => "{letter(arrow.joint)}{arrow.mark()}").join(" ")
+  "{subject} can shift in {scene.ways.size.with_noun("way", "ways")}, such as: {moves}"
+}
+
+pub fn refusal_line(kite: Kite, span: Span, refusal: Refusal) -> Text {
+  match refusal {
+    :no_such_joint => "This kite's lashing points are A to {letter(kite.points.size - 1)}."
+    :already_there => "{span.name()} already has a pole."
+    :crosses(painting) => "{span.name()} would cross the painted {painting}."
+    :bundle_empty => "There's no spare left for {span.name()}."
+    :too_far(longest) =>
+      "{span.name()} needs {kite.length(span)} hands, and the longest spare left is {longest}."
+  }
+}

@@ -1,0 +1,118 @@
+// A sitting with the game: a line goes in, and a reply comes out.
+import ./catalog { kites }
+import ./command { Command }
+import ./frame { Frame }
+import ./geometry { Span }
+import ./scene { Scene }
+import ./screen
+import ./verdict { judge }
+
+// There's a frame for each kite, so that a player can leave one and come back to it.
+pub type Session {
+  frames: List<Frame>,
+  at: Size = 0,
+  has_color: Bool,
+  pub readonly is_over: Bool = false,
+}
+
+pub fn Session.new(has_color: Bool) -> Session {
+  Session { frames: kites.map(kite => Frame.new(kite)), has_color }
+}
+
+pub fn Session.welcome(self) -> Text {
+  "BRACE THE GIANT KITE\nType help for the rules and commands.\n\n{@look()}"
+}
+
+pub fn Session.respond(edit self, line: Str) -> Text {
+  typed = Command.parse(line)
+    else return "I didn't follow that. Type two letters, such as AC, to lash a brace, or type help."
+
+  match typed {
+    :lash(spans) => @lash(spans)
+    :remove(spans) => @remove(spans)
+    :look => @look()
+    :kites => @list_kites()
+    :kite(number) if 1 <= number <= kites.size => @go_to(number - 1)
+    :kite(_) => "The kites are numbered from 1 to {kites.size}."
+    :next if @at + 1 < kites.size => @go_to(@at + 1)
+    :next => "This is the last kite. Type kites to see them all."
+    :help => command.help
+    :quit => {
+      @is_over = true
+      "You raised {@raised_count()} of the {kites.size} kites."
+    }
+  }
+}
+
+fn Session.frame(self) -> read Frame { @frames[@at] }
+
+fn Session.raised_count(self) -> Int { @frames.count(frame => judge(frame) is :ready) }
+
+// If one of the spans is refused, none of them is lashed.
+fn Session.lash(edit self, spans: [Span]) -> Text {
+  var frame = copy @frame()
+  for span in spans {
+    frame.lash(span) catch refusal {
+      return refused(screen.refusal_line(frame.kite, span, refusal), spans)
+    }
+  }
+
+  @change_to(frame)
+}
+
+fn Session.remove(edit self, spans: [Span]) -> Text {
+  var frame = copy @frame()
+  for span in spans {
+    if frame.kite.fixed.has(span) { return refused("{span.name()} is a fixed pole.", spans) }
+    if not frame.unlash(span) { return refused("There's no brace on {span.name()}.", spans) }
+  }
+
+  @change_to(frame)
+}
+
+fn refused(reason: Str, spans: [Span]) -> Text {
+  if spans.size > 1 { "{reason} Nothing was changed." } else { reason }
+}
+
+fn Session.change_to(edit self, take frame: Frame) -> Text {
+  @frames[@at] = frame
+  @view()
+}
+
+fn Session.go_to(edit self, at: Size) -> Text {
+  @at = at
+  @look()
+}
+
+fn Session.look(self) -> Text {
+  "{screen.introduction(@frame().kite, @at + 1, kites.size)}\n\n{@view()}"
+}
+
+fn Session.view(self) -> Text {
+  scene = Scene.of(@frame())
+  text = screen.view(@frame(), scene, @has_color)
+  if scene.verdict is :ready { "{text}\n{@what_next()}" } else { text }
+}
+
+fn Session.what_next(self) -> Str {
+  if @raised_count() == kites.size { return "Every kite is in the sky. The festival is yours." }
+  if @at + 1 < kites.size {
+    "Type next for the next kite."
+  } else {
+    "Type kites to see which are left."
+  }
+}
+
+fn Session.list_kites(self) -> Text {
+  var lines = List<Text>()
+  for at, frame in @frames {
+    marker = if at == @at { ">" } else { " " }
+    state = if judge(frame) is :ready { "raised" } else { "" }
+    number = "{at + 1}".pad_start(2)
+    line =
+      "{marker} {number}  {frame.kite.name.pad_end(18)}{frame.kite.weather.name.pad_end(7)}{state}"
+    lines.push(line.trim_end())
+  }
+
+  lines.join("\n")
+}

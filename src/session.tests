@@ -1,0 +1,53 @@
+import ./samples { answers }
+
+// The reply to the last of these lines, which have semicolons between them.
+fn reply_to(lines: Str) -> Text {
+  var game = Session.new(false), reply = ""
+  for line in lines.split(';') { reply = game.respond(line) }
+  reply
+}
+
+const raised = "up it goes!"
+
+test "the whole festival can be played through" {
+  var game = Session.new(false), reply = ""
+  for answer in answers {
+    expect not reply.contains(raised)
+    expect game.respond(answer).contains(raised)
+    reply = game.respond("next")
+  }
+
+  expect reply.starts_with("This is the last kite.")
+  expect game.respond("look").ends_with("The festival is yours.")
+  expect game.respond("quit") == "You raised 12 of the 12 kites." and game.is_over
+}
+
+test "a refusal says why" {
+  expect reply_to("AZ") == "This kite's lashing points are A to D."
+  expect reply_to("AB") == "AB already has a pole."
+  expect reply_to("AC;BD") == "There's no spare left for BD."
+  expect reply_to("kite 2;BE") == "BE would cross the painted star."
+  expect reply_to("kite 2;BD") == "BD needs 126 hands, and the longest spare left is 125."
+  expect reply_to("remove AB") == "AB is a fixed pole."
+  expect reply_to("remove AC") == "There's no brace on AC."
+  expect reply_to(each("kite 0", "kite 13", "kite -9223372036854775808"))
+    == "The kites are numbered from 1 to 12."
+}
+
+test "a line is carried out whole, or not at all" {
+  expect reply_to("kite 2;AC BE").ends_with("Nothing was changed.")
+  expect reply_to("kite 2;AC BE;look") == reply_to("kite 2")
+  expect reply_to("kite 2;AC;remove AC AD;look") == reply_to("kite 2;AC;look")
+}
+
+expect reply_to("AC;remove AC;look") == reply_to("look")
+expect reply_to("kite 2;AC;next;kite 2").contains("Spares: [125 on AC] 125\n")
+
+expect reply_to("AC;next;kites")
+  .starts_with("   1  The Diamond       calm   raised\n>  2  The Morning Star  calm\n")
+
+test "a stiff storm kite isn't raised while it has a weak pole" {
+  reply = reply_to("kite 8;BF DF")
+  expect reply.contains("The frame is stiff, but it can't afford to lose: AB")
+  expect reply.contains("Without AB (×) it can shift") and not reply.contains(raised)
+}
