@@ -4,6 +4,9 @@ import ./geometry { Span }
 pub type Command =
   | lash(List<Span>)
   | remove(List<Span>)
+  | undo
+  | reset
+  | spans
   | look
   | kites
   | kite(number: Int)
@@ -18,6 +21,9 @@ pub const help = """
 
     AC            lash the shortest spare that reaches from A to C (or several: AC BD)
     remove AC     take a brace off, and put it back in the bundle
+    undo          take back your last change to this kite
+    reset         take off every brace
+    spans         list where a pole could go, and how long it must be
     look          draw the kite again
     kites         list the kites
     kite 3        go to a kite
@@ -31,6 +37,9 @@ pub fn Command.parse(line: Str) -> Command? {
   words = lowered.words().list()
   match words {
     [] | ["look"] => :look
+    ["undo"] => :undo
+    ["reset"] => :reset
+    ["spans"] => :spans
     ["kites"] => :kites
     ["kite", number] => :kite(try number.to_int())
     ["next"] => :next

@@ -57,6 +57,11 @@ pub fn Frame.spares_left(self) -> List<Length> {
   left
 }
 
+// The spans that could be braced now, shortest first.
+pub fn Frame.options(self) -> List<Span> {
+  @kite.clear_spans().filter(span => not @uses.has(span) and @spare_for(span) is not none)
+}
+
 // The shortest unused spare that reaches across the span.
 pub fn Frame.spare_for(self, span: Span) -> Size? {
   require span.to < @kite.points.size

@@ -1,7 +1,7 @@
 // The words and pictures that the player sees.
 import unicode/wrapping
 import ./frame { Frame, Refusal }
-import ./geometry { Span, letter }
+import ./geometry { Span, all_spans, letter }
 import ./kite { Kite }
 import ./picture { Arrow }
 import ./scene { Scene }
@@ -59,6 +59,27 @@ fn flex_line(scene: Scene, shifts: [Arrow]) -> Text {
   subject = if scene.lost is some(pole) { "Without {pole.name()} (×) it" } else { "It" }
   moves = shifts.map(arrow => "{letter(arrow.joint)}{arrow.mark()}").join(" ")
   "{subject} can shift in {scene.ways.size.with_noun("way", "ways")}, such as: {moves}"
+}
+
+// Every span without a pole, with the hands that it needs, and whether it could have one.
+pub fn span_list(frame: Frame) -> Text {
+  kite = frame.kite
+  (options, poles) = (frame.options(), frame.poles())
+  beyond = kite.clear_spans().filter(span => not options.has(span) and not poles.has(span))
+  painted = all_spans(kite.points.size).filter(span => kite.painting_across(span) is not none)
+  groups = [
+    ("Within reach", measured(kite, options)),
+    ("No spare left reaches", measured(kite, beyond)),
+    ("Across the paint", names(painted)),
+  ]
+
+  groups
+    .map(((title, list)) => paragraph("{title}: {if list.is_empty() { "none" } else { list }}"))
+    .join("\n")
+}
+
+fn measured(kite: Kite, spans: [Span]) -> Text {
+  spans.map(span => "{span.name()}={kite.length(span)}").join(" ")
 }
 
 pub fn refusal_line(kite: Kite, span: Span, refusal: Refusal) -> Text {

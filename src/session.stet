@@ -7,20 +7,23 @@ import ./scene { Scene }
 import ./screen
 import ./verdict { judge }
 
-// There's a frame for each kite, so that a player can leave one and come back to it.
+// The work on one kite. `earlier` has the frame as it was before each change, for undo.
+data Attempt { frame: Frame, earlier: List<Frame> = [] }
+
+// There's an attempt for each kite, so that a player can leave one and come back to it.
 pub type Session {
-  frames: List<Frame>,
+  attempts: List<Attempt>,
   at: Size = 0,
   has_color: Bool,
   pub readonly is_over: Bool = false,
 }
 
 pub fn Session.new(has_color: Bool) -> Session {
-  Session { frames: kites.map(kite => Frame.new(kite)), has_color }
+  Session { attempts: kites.map(kite => Attempt { frame: Frame.new(kite) }), has_color }
 }
 
 pub fn Session.welcome(self) -> Text {
-  "BRACE THE GIANT KITE\nType help for the rules and commands.\n\n{@look()}"
+  "BRACE THE GIANT KITE\nType help for the rules and commands, or spans to measure the kite.\n\n{@look()}"
 }
 
 pub fn Session.respond(edit self, line: Str) -> Text {
@@ -30,6 +33,9 @@ pub fn Session.respond(edit self, line: Str) -> Text {
   match typed {
     :lash(spans) => @lash(spans)
     :remove(spans) => @remove(spans)
+    :undo => @undo()
+    :reset => @change_to(Frame.new(kites[@at]))
+    :spans => screen.span_list(@frame())
     :look => @look()
     :kites => @list_kites()
     :kite(number) if 1 <= number <= kites.size => @go_to(number - 1)
@@ -44,9 +50,9 @@ pub fn Session.respond(edit self, line: Str) -> Text {
   }
 }
 
-fn Session.frame(self) -> read Frame { @frames[@at] }
+fn Session.frame(self) -> read Frame { @attempts[@at].frame }
 
-fn Session.raised_count(self) -> Int { @frames.count(frame => judge(frame) is :ready) }
+fn Session.raised_count(self) -> Int { @attempts.count(attempt => judge(attempt.frame) is :ready) }
 
 // If one of the spans is refused, none of them is lashed.
 fn Session.lash(edit self, spans: [Span]) -> Text {
@@ -75,7 +81,14 @@ fn refused(reason: Str, spans: [Span]) -> Text {
 }
 
 fn Session.change_to(edit self, take frame: Frame) -> Text {
-  @frames[@at] = frame
+  edit attempt = @attempts[@at]
+  if frame.uses != attempt.frame.uses { attempt.earlier.push(replace(edit attempt.frame, frame)) }
+  @view()
+}
+
+fn Session.undo(edit self) -> Text {
+  edit attempt = @attempts[@at]
+  attempt.frame = attempt.earlier.pop() else return "There's nothing to undo on this kite."
   @view()
 }
 
@@ -105,7 +118,8 @@ fn Session.what_next(self) -> Str {
 
 fn Session.list_kites(self) -> Text {
   var lines = List<Text>()
-  for at, frame in @frames {
+  for at, attempt in @attempts {
+    frame = attempt.frame
     marker = if at == @at { ">" } else { " " }
     state = if judge(frame) is :ready { "raised" } else { "" }
     number = "{at + 1}".pad_start(2)

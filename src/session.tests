@@ -51,3 +51,18 @@ test "a stiff storm kite isn't raised while it has a weak pole" {
   expect reply.contains("The frame is stiff, but it can't afford to lose: AB")
   expect reply.contains("Without AB (×) it can shift") and not reply.contains(raised)
 }
+
+test "undo takes back one line at a time, on this kite alone" {
+  expect reply_to("kite 4;CD;CE AF;undo;look") == reply_to("kite 4;CD;look")
+  expect reply_to("kite 4;CD;remove CD;undo;look") == reply_to("kite 4;CD;look")
+  expect reply_to(each("undo", "AB;undo", "reset;undo", "AC;next;undo", "AC;undo;undo"))
+    == "There's nothing to undo on this kite."
+}
+
+test "reset takes off every brace, and can be undone" {
+  expect reply_to("kite 4;CD;CE;reset;look") == reply_to("kite 4")
+  expect reply_to("kite 4;CD;CE;reset;undo;look") == reply_to("kite 4;CD;CE;look")
+}
+
+expect reply_to("kite 2;AC;spans")
+  == "Within reach: AD=124\nNo spare left reaches: BD=126 CE=126\nAcross the paint: BE"
