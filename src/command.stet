@@ -7,6 +7,9 @@ pub type Command =
   | undo
   | reset
   | spans
+  | flex
+  | snap(Span)
+  | exact
   | look
   | kites
   | kite(number: Int)
@@ -24,6 +27,9 @@ pub const help = """
     undo          take back your last change to this kite
     reset         take off every brace
     spans         list where a pole could go, and how long it must be
+    flex          show the next way to flex, or the next pole that a storm could take
+    snap AC       see what would happen if that pole broke
+    exact         give the numbers behind the flex that's shown
     look          draw the kite again
     kites         list the kites
     kite 3        go to a kite
@@ -40,6 +46,9 @@ pub fn Command.parse(line: Str) -> Command? {
     ["undo"] => :undo
     ["reset"] => :reset
     ["spans"] => :spans
+    ["flex"] => :flex
+    ["snap", ..] => if parse_spans(words[1..]) is some([span]) { :snap(span) } else { none }
+    ["exact"] => :exact
     ["kites"] => :kites
     ["kite", number] => :kite(try number.to_int())
     ["next"] => :next

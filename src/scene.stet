@@ -4,22 +4,32 @@ import ./geometry { Span }
 import ./rigidity { Flex, clearest_flexes, is_flex }
 import ./verdict { Verdict, is_ready, judge, without }
 
-// `ways` are the flexes of the frame without its `lost` pole, if there is one.
-pub data Scene { verdict: Verdict, lost: Span?, ways: List<Flex> }
+// What the player asked to see: a pole to imagine broken, and how many flexes to pass over.
+pub data Focus { snapped: Span? = none, turn: Size = 0 }
 
-pub fn Scene.of(frame: Frame) -> Scene {
+// `ways` are the flexes of the frame without its `lost` pole, if there is one.
+pub data Scene { verdict: Verdict, lost: Span?, ways: List<Flex>, turn: Size }
+
+pub fn Scene.of(frame: Frame, focus: Focus) -> Scene {
   claim (result.verdict is :ready) == is_ready(frame)
   claim every flex in result.ways {
     is_flex(frame.kite.points, standing_poles(frame, result.lost), flex)
   }
 
   verdict = judge(frame)
-  lost = if verdict is :fragile(weak) { weak.first() } else { none }
-  Scene { verdict, lost, ways: clearest_flexes(frame.kite.points, standing_poles(frame, lost)) }
+  lost = focus.snapped else weak_pole(verdict, focus.turn)
+  ways = clearest_flexes(frame.kite.points, standing_poles(frame, lost))
+  Scene { verdict, lost, ways, turn: focus.turn }
 }
 
 // The flex to draw.
-pub fn Scene.flex(self) -> read Flex? { @ways.first() }
+pub fn Scene.flex(self) -> read Flex? {
+  if @ways.is_empty() { none } else { @ways[@turn % @ways.size] }
+}
+
+fn weak_pole(verdict: Verdict, turn: Size) -> Span? {
+  if verdict is :fragile(weak) { weak[turn % weak.size] } else { none }
+}
 
 fn standing_poles(frame: Frame, lost: Span?) -> List<Span> {
   if lost is some(pole) { without(frame.poles(), pole) } else { frame.poles() }

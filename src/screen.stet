@@ -4,6 +4,7 @@ import ./frame { Frame, Refusal }
 import ./geometry { Span, all_spans, letter }
 import ./kite { Kite }
 import ./picture { Arrow }
+import ./rigidity { Flex }
 import ./scene { Scene }
 
 const width = 78.0
@@ -29,7 +30,10 @@ pub fn view(frame: Frame, scene: Scene, has_color: Bool) -> Text {
   lines.push("")
   lines.push(bundle_line(frame))
   lines.push(paragraph(verdict_line(scene)))
-  if not shifts.is_empty() { lines.push(paragraph(flex_line(scene, shifts))) }
+  if not shifts.is_empty() or scene.lost is not none {
+    lines.push(paragraph(flex_line(scene, shifts)))
+  }
+
   if scene.verdict is not :ready and frame.spares_left().is_empty() {
     lines.push("The bundle is empty. Type remove and a brace's letters to try it elsewhere.")
   }
@@ -49,7 +53,7 @@ fn bundle_line(frame: Frame) -> Text {
 
 fn verdict_line(scene: Scene) -> Text {
   match scene.verdict {
-    :ready => "Nothing shifts. The ropes tighten, the crowd roars, and up it goes!"
+    :ready => "The frame holds. The ropes tighten, the crowd roars, and up it goes!"
     :loose => "The frame flexes."
     :fragile(weak) => "The frame is stiff, but it can't afford to lose: {names(weak)}."
   }
@@ -58,7 +62,24 @@ fn verdict_line(scene: Scene) -> Text {
 fn flex_line(scene: Scene, shifts: [Arrow]) -> Text {
   subject = if scene.lost is some(pole) { "Without {pole.name()} (×) it" } else { "It" }
   moves = shifts.map(arrow => "{letter(arrow.joint)}{arrow.mark()}").join(" ")
-  "{subject} can shift in {scene.ways.size.with_noun("way", "ways")}, such as: {moves}"
+  match scene.ways.size {
+    0 => "{subject} would still be stiff."
+    1 => "{subject} can shift in one way: {moves}"
+    count => "{subject} can shift in {count} ways. This is way {scene.turn % count + 1}: {moves}"
+  }
+}
+
+pub fn exact_table(kite: Kite, flex: Flex) -> Text {
+  var lines: List<Text> = [
+    "Places are in hands, right and up from the middle. Speeds are relative.",
+  ]
+  for joint, point in kite.points {
+    (x, y) = flex.velocity(joint)
+    motion = if x.is_zero() and y.is_zero() { "stays still" } else { "moves ({x}, {y})" }
+    lines.push("  {letter(joint)} at {"({point.x}, {point.y})".pad_end(11)}{motion}")
+  }
+
+  lines.join("\n")
 }
 
 // Every span without a pole, with the hands that it needs, and whether it could have one.

@@ -3,7 +3,7 @@ import ./catalog { kites }
 import ./command { Command }
 import ./frame { Frame }
 import ./geometry { Span }
-import ./scene { Scene }
+import ./scene { Focus, Scene }
 import ./screen
 import ./verdict { judge }
 
@@ -14,6 +14,7 @@ data Attempt { frame: Frame, earlier: List<Frame> = [] }
 pub type Session {
   attempts: List<Attempt>,
   at: Size = 0,
+  focus: Focus = Focus {},
   has_color: Bool,
   pub readonly is_over: Bool = false,
 }
@@ -36,7 +37,11 @@ pub fn Session.respond(edit self, line: Str) -> Text {
     :undo => @undo()
     :reset => @change_to(Frame.new(kites[@at]))
     :spans => screen.span_list(@frame())
-    :look => @look()
+    :flex => @show(Focus { ..@focus, turn: @focus.turn + 1 })
+    :snap(pole) if @frame().poles().has(pole) => @show(Focus { snapped: pole })
+    :snap(span) => "There's no pole on {span.name()}."
+    :exact => @exact()
+    :look => @go_to(@at)
     :kites => @list_kites()
     :kite(number) if 1 <= number <= kites.size => @go_to(number - 1)
     :kite(_) => "The kites are numbered from 1 to {kites.size}."
@@ -83,17 +88,18 @@ fn refused(reason: Str, spans: [Span]) -> Text {
 fn Session.change_to(edit self, take frame: Frame) -> Text {
   edit attempt = @attempts[@at]
   if frame.uses != attempt.frame.uses { attempt.earlier.push(replace(edit attempt.frame, frame)) }
-  @view()
+  @show(Focus {})
 }
 
 fn Session.undo(edit self) -> Text {
   edit attempt = @attempts[@at]
   attempt.frame = attempt.earlier.pop() else return "There's nothing to undo on this kite."
-  @view()
+  @show(Focus {})
 }
 
 fn Session.go_to(edit self, at: Size) -> Text {
   @at = at
+  @focus = Focus {}
   @look()
 }
 
@@ -101,8 +107,19 @@ fn Session.look(self) -> Text {
   "{screen.introduction(@frame().kite, @at + 1, kites.size)}\n\n{@view()}"
 }
 
+fn Session.show(edit self, focus: Focus) -> Text {
+  @focus = focus
+  @view()
+}
+
+fn Session.exact(self) -> Text {
+  scene = Scene.of(@frame(), @focus)
+  flex = scene.flex() else return "There's no flex to measure."
+  screen.exact_table(@frame().kite, flex)
+}
+
 fn Session.view(self) -> Text {
-  scene = Scene.of(@frame())
+  scene = Scene.of(@frame(), @focus)
   text = screen.view(@frame(), scene, @has_color)
   if scene.verdict is :ready { "{text}\n{@what_next()}" } else { text }
 }

@@ -1,4 +1,6 @@
-import ./samples { answers }
+import big { Integer }
+import ./geometry { all_spans }
+import ./samples { answers, spans }
 
 // The reply to the last of these lines, which have semicolons between them.
 fn reply_to(lines: Str) -> Text {
@@ -66,3 +68,62 @@ test "reset takes off every brace, and can be undone" {
 
 expect reply_to("kite 2;AC;spans")
   == "Within reach: AD=124\nNo spare left reaches: BD=126 CE=126\nAcross the paint: BE"
+
+test "flex goes around the ways to flex" {
+  expect reply_to("kite 2;flex").contains("2 ways. This is way 2:")
+  expect reply_to("kite 2;flex;flex") == reply_to("kite 2;reset")
+}
+
+expect reply_to("kite 8;BF DF;flex").contains("Without AD (×) it can shift in one way:")
+
+test "snap only imagines the loss" {
+  expect reply_to("AC;snap AC").contains("Without AC (×) it can shift in one way:")
+  expect reply_to("kite 8;BE DF CE;snap AD").contains("Without AD (×) it would still be stiff.")
+  expect reply_to("AC;snap AC;look") == reply_to("AC;look")
+  expect not reply_to("AC;snap AC;undo").contains("×")
+  expect reply_to("snap AC") == "There's no pole on AC."
+}
+
+expect reply_to("AC;exact") == "There's no flex to measure."
+
+// Reads "(x, y)" from the start of the text.
+fn read_pair(text: Str) -> List<Integer> {
+  text.trim_prefix("(")
+    .cut(')').0
+    .split_text(", ")
+    .map(n => Integer.parse_decimal(n) else panic("not a number"))
+}
+
+// Works out from the printed numbers alone whether the distance across a span would change.
+fn is_strained(table_text: Str, span: Span) -> Bool {
+  rows = table_text.lines()
+  var total = Integer.from_int(0)
+  (from, to) = (rows[span.from + 1], rows[span.to + 1])
+  places = [from, to].map(row => read_pair(row.cut_text(" at ").1 else panic("no place")))
+  speeds = [from, to].map(row => read_pair(row.cut_text("moves ").1 else "(0, 0)"))
+  for axis in 0..2 {
+    total =
+      total.add(places[1][axis].sub(places[0][axis]).mul(speeds[1][axis].sub(speeds[0][axis])))
+  }
+
+  not total.is_zero()
+}
+
+test "each printed flex changes the shape, and strains no pole" {
+  at = each(0..kites.size)
+  kite = kites[at]
+  var game = Session.new(false), poles = copy kite.fixed
+  _ = game.respond("kite {at + 1}")
+  for brace in spans(answers[at]) {
+    for _ in 0..2 {
+      reply = game.respond("flex")
+      printed = game.respond("exact")
+      standing = poles.filter(pole => not reply.contains("Without {pole.name()}"))
+      expect not standing.any(pole => is_strained(printed, pole))
+      expect all_spans(kite.points.size).any(span => is_strained(printed, span))
+    }
+
+    _ = game.respond(brace.name())
+    poles.push(brace)
+  }
+}
