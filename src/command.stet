@@ -10,6 +10,7 @@ pub type Command =
   | flex
   | snap(Span)
   | exact
+  | hint
   | look
   | kites
   | kite(number: Int)
@@ -30,6 +31,7 @@ pub const help = """
     flex          show the next way to flex, or the next pole that a storm could take
     snap AC       see what would happen if that pole broke
     exact         give the numbers behind the flex that's shown
+    hint          get one step toward an answer, from where you are
     look          draw the kite again
     kites         list the kites
     kite 3        go to a kite
@@ -49,6 +51,7 @@ pub fn Command.parse(line: Str) -> Command? {
     ["flex"] => :flex
     ["snap", ..] => if parse_spans(words[1..]) is some([span]) { :snap(span) } else { none }
     ["exact"] => :exact
+    ["hint"] => :hint
     ["kites"] => :kites
     ["kite", number] => :kite(try number.to_int())
     ["next"] => :next

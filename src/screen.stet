@@ -6,6 +6,7 @@ import ./kite { Kite }
 import ./picture { Arrow }
 import ./rigidity { Flex }
 import ./scene { Scene }
+import ./solver { Hint }
 
 const width = 78.0
 
@@ -101,6 +102,14 @@ pub fn span_list(frame: Frame) -> Text {
 
 fn measured(kite: Kite, spans: [Span]) -> Text {
   spans.map(span => "{span.name()}={kite.length(span)}").join(" ")
+}
+
+pub fn hint_line(hint: Hint) -> Text {
+  match hint {
+    :nothing_to_do => "This kite needs nothing more."
+    :add(span) => "You can finish from here. Try {span.name()}."
+    :remove(span) => "These braces can't all stay. Try remove {span.name()}."
+  }
 }
 
 pub fn refusal_line(kite: Kite, span: Span, refusal: Refusal) -> Text {

@@ -5,6 +5,7 @@ import ./frame { Frame }
 import ./geometry { Span }
 import ./scene { Focus, Scene }
 import ./screen
+import ./solver
 import ./verdict { judge }
 
 // The work on one kite. `earlier` has the frame as it was before each change, for undo.
@@ -41,6 +42,7 @@ pub fn Session.respond(edit self, line: Str) -> Text {
     :snap(pole) if @frame().poles().has(pole) => @show(Focus { snapped: pole })
     :snap(span) => "There's no pole on {span.name()}."
     :exact => @exact()
+    :hint => screen.hint_line(solver.hint(@frame()))
     :look => @go_to(@at)
     :kites => @list_kites()
     :kite(number) if 1 <= number <= kites.size => @go_to(number - 1)

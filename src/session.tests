@@ -127,3 +127,7 @@ test "each printed flex changes the shape, and strains no pole" {
     poles.push(brace)
   }
 }
+
+expect reply_to("kite 2;AD;hint") == "You can finish from here. Try AC."
+expect reply_to("kite 3;CF;hint") == "These braces can't all stay. Try remove CF."
+expect reply_to("AC;hint") == "This kite needs nothing more."
