@@ -5,7 +5,7 @@ import ./kite { Kite, Painting, ring_place }
 pub const kites: List<Kite> = [
   Kite {
     name: "The Diamond",
-    story: "Four poles and four knots fold flat in the first breeze. Type AC to brace them.",
+    story: "Four poles fold flat in the first breeze. Type AC to brace them.",
     points: ring([0, 9, 18, 27]),
     fixed: poles("AB BC CD AD"),
     bundle: [130],
@@ -68,7 +68,7 @@ pub const kites: List<Kite> = [
   },
   Kite {
     name: "The Hummingbird",
-    story: "Every lashing point needs three poles in a storm, but that isn't always enough.",
+    story: "In a storm, every point needs three poles. That isn't always enough.",
     weather: :storm,
     points: ring([2, 7, 11, 16, 20, 25, 29, 34]),
     fixed: poles("AB AH BC BE CD CH DE DG EF GH"),

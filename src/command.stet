@@ -19,25 +19,27 @@ pub type Command =
   | quit
 
 pub const help = """
-  Lash spare poles between the lettered points until none of the points can shift.
-  A spare fits any span up to its length in hands. No pole may cross the paint (░).
-  Fixed poles are drawn solid and your braces dotted. Arrows show a flex.
+  Lash spare poles between the lettered points until none of them can shift.
+  A pole is tied only at its two ends, where it can swivel. A spare fits any
+  span up to its length in hands, and no pole may cross the paint (░).
+  Fixed poles are drawn solid, and your braces dotted. Arrows show a flex.
 
-    AC            lash the shortest spare that reaches from A to C (or several: AC BD)
-    remove AC     take a brace off, and put it back in the bundle
-    undo          take back your last change to this kite
-    reset         take off every brace
-    spans         list where a pole could go, and how long it must be
-    flex          show the next way to flex, or the next pole that a storm could take
-    snap AC       see what would happen if that pole broke
-    exact         give the numbers behind the flex that's shown
-    hint          get one step toward an answer, from where you are
-    look          draw the kite again
-    kites         list the kites
-    kite 3        go to a kite
-    next          go to the next kite
-    help          show this
-    quit          leave
+    AC          lash the shortest spare that reaches from A to C
+    AC BD       lash several at once
+    remove AC   take a brace off, and put it back in the bundle
+    undo        take back your last change to this kite
+    reset       take off every brace
+    spans       list where a pole could go, and how long it must be
+    flex        show the next way to flex, or the next pole it can't lose
+    snap AC     see what would happen if that pole broke (×)
+    exact       give the numbers behind the flex that's shown
+    hint        get one step toward an answer, from where you are
+    look        draw the kite again
+    kites       list the kites
+    kite 3      go to a kite
+    next        go to the next kite
+    help        show this
+    quit        leave
   """
 
 pub fn Command.parse(line: Str) -> Command? {

@@ -30,7 +30,7 @@ pub fn view(frame: Frame, scene: Scene, has_color: Bool) -> Text {
   var lines = picture.draw(frame, shifts, scene.lost).lines(has_color)
   lines.push("")
   lines.push(bundle_line(frame))
-  lines.push(paragraph(verdict_line(scene)))
+  lines.push(paragraph(verdict_line(frame, scene)))
   if not shifts.is_empty() or scene.lost is not none {
     lines.push(paragraph(flex_line(scene, shifts)))
   }
@@ -52,10 +52,12 @@ fn bundle_line(frame: Frame) -> Text {
   "Spares: {entries.join(" ")}"
 }
 
-fn verdict_line(scene: Scene) -> Text {
+fn verdict_line(frame: Frame, scene: Scene) -> Text {
   match scene.verdict {
     :ready => "The frame holds. The ropes tighten, the crowd roars, and up it goes!"
     :loose => "The frame flexes."
+    :fragile(weak) if weak.size == frame.poles().size =>
+      "The frame is stiff, but it can't afford to lose any of its poles."
     :fragile(weak) => "The frame is stiff, but it can't afford to lose: {names(weak)}."
   }
 }

@@ -50,7 +50,8 @@ expect reply_to("AC;next;kites")
 
 test "a stiff storm kite isn't raised while it has a weak pole" {
   reply = reply_to("kite 8;BF DF")
-  expect reply.contains("The frame is stiff, but it can't afford to lose: AB")
+  expect reply.contains("The frame is stiff, but it can't afford to lose any of its poles.")
+  expect reply_to("kite 8;BF CE BE").contains("it can't afford to lose: ")
   expect reply.contains("Without AB (×) it can shift") and not reply.contains(raised)
 }
 
@@ -131,3 +132,37 @@ test "each printed flex changes the shape, and strains no pole" {
 expect reply_to("kite 2;AD;hint") == "You can finish from here. Try AC."
 expect reply_to("kite 3;CF;hint") == "These braces can't all stay. Try remove CF."
 expect reply_to("AC;hint") == "This kite needs nothing more."
+
+table Word | text: Str {
+  undo     | "undo"
+  reset    | "reset"
+  spans    | "spans"
+  flex     | "flex"
+  exact    | "exact"
+  hint     | "hint"
+  look     | "look"
+  kites    | "kites"
+  next     | "next"
+  help     | "help"
+}
+
+type Place = Int where 0 <= it < 12
+type Choice = Int where 0 <= it < 66
+type Move = say(Word) | lash(Choice) | remove(Choice) | snap(Choice)
+
+test "every reply fits a terminal of 80 columns" (start: Place, moves: List<Move>) {
+  var game = Session.new(false)
+  _ = game.respond("kite {start + 1}")
+  for move in moves {
+    choices = all_spans(game.frame().kite.points.size)
+    line = match move {
+      :say(word) => "{word.text}"
+      :lash(n) => choices[n % choices.size].name()
+      :remove(n) => "remove {choices[n % choices.size].name()}"
+      :snap(n) => "snap {choices[n % choices.size].name()}"
+    }
+
+    reply = game.respond(line)
+    expect not reply.is_blank() and reply.lines().all(row => row.char_count() <= 80)
+  }
+}
