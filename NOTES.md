@@ -16,3 +16,16 @@
 4. Each spare is used at most once, and only on a span that it's long enough for.
 5. No pole crosses a painted area.
 6. Every kite can be braced from its bundle.
+
+## Other rules that a player would notice
+- Poles swivel at their ends, and aren't tied where they cross each other.
+- Painted areas are round, and a pole that touches the edge of one crosses it.
+- Lengths are shown rounded up to whole hands, which is just the shortest spare that would reach.
+- When a brace comes off, the others move to shorter spares where they can, so the order of play
+  never wastes a long one.
+- A line that names several spans is carried out whole or not at all, and is one step to undo.
+- The "ways" that a frame can shift are independent ones, and any mix of them is a flex too. They're
+  shown with one part of the frame held still.
+- Any kite can be played at any time, and keeps its braces while you visit another. It counts as
+  raised for as long as it's ready. Nothing is saved between runs.
+- An empty line draws the kite again, and the end of the input ends the game.
