@@ -110,12 +110,6 @@ proof fn end_is_nearest(cx: Int, cy: Int, dx: Int, dy: Int, radius: Int, part: I
   require part >= 0, whole > 0
   require squared_gap(cx, cy, dx, dy, part, whole) <= whole * whole * radius * radius
   claim if cx * dx + cy * dy <= 0 { cx * cx + cy * cy <= radius * radius }
-
-  if cx * dx + cy * dy <= 0 {
-    mul_nonnegative(part * whole, -(cx * dx + cy * dy))
-    mul_nonnegative(part * part, dx * dx + dy * dy)
-    prove whole * whole * (cx * cx + cy * cy) <= whole * whole * radius * radius
-  }
 }
 
 proof fn foot_is_nearest(cx: Int, cy: Int, dx: Int, dy: Int, radius: Int, part: Int, whole: Int) {
