@@ -1,5 +1,5 @@
 // A kite with the braces that the player has lashed on so far.
-import ./geometry { Length, Span, squared_distance }
+import ./geometry { Length, Span, squared_distance, touches }
 import ./kite { Kite }
 
 // `uses` has one place for each spare in the bundle, so no spare can be in two places.
@@ -16,7 +16,7 @@ pub type Frame { pub readonly kite: Frozen<Kite>, pub readonly uses: List<Span?>
 
 pub spec fn is_open(kite: Kite, span: Span) -> Bool {
   span.to < kite.points.size and not kite.fixed.has(span) and every painting in kite.paintings {
-    not painting.disc.is_crossed(kite.points[span.from], kite.points[span.to])
+    not touches(painting.disc, kite.points[span.from], kite.points[span.to])
   }
 }
 

@@ -1,5 +1,6 @@
 // Points, spans and painted discs on the kite. All measures are whole numbers of hands, and
 // distances are compared by their squares, so nothing here is rounded.
+part geometry_proofs
 
 pub const ring_radius = 65
 
@@ -58,13 +59,24 @@ pub spec fn covers(disc: Disc, a: Point, b: Point, part: Int, whole: Int) -> Boo
   x * x + y * y <= whole * whole * disc.radius * disc.radius
 }
 
-// Whether a straight pole from a to b would touch the disc.
-pub fn Disc.is_crossed(self, a: Point, b: Point) -> Bool {
-  claim every part: Size, whole: Size {
-    if 0 < whole and part <= whole and covers(self, a, b, part, whole) { result }
-  } by {
-    nearest_is_covered(self, a, b, part, whole)
+// Whether some place on a straight pole from a to b is in the disc.
+pub spec fn touches(disc: Disc, a: Point, b: Point) -> Bool {
+  opaque
+  any part: Size, whole: Size {
+    0 < whole and part <= whole and covers(disc, a, b, part, whole)
   }
+}
+
+pub fn Disc.is_crossed(self, a: Point, b: Point) -> Bool {
+  claim if touches(self, a, b) { result } by {
+    prove every part: Size, whole: Size {
+      if 0 < whole and part <= whole and covers(self, a, b, part, whole) { result }
+    } by {
+      nearest_is_covered(self, a, b, part, whole)
+    }
+  }
+
+  claim if result { touches(self, a, b) } by { nearest_is_on_pole(self, a, b) }
 
   (dx, dy) = (b.x - a.x, b.y - a.y)
   (cx, cy) = (@center.x - a.x, @center.y - a.y)
@@ -75,54 +87,4 @@ pub fn Disc.is_crossed(self, a: Point, b: Point) -> Bool {
   if along <= 0 { return squared_distance(a, @center) <= @radius * @radius }
   if along >= squared_distance(a, b) { return squared_distance(b, @center) <= @radius * @radius }
   across * across <= @radius * @radius * squared_distance(a, b)
-}
-
-// The three cases of `is_crossed`, for any one place along the pole.
-proof fn nearest_is_covered(disc: Disc, a: Point, b: Point, part: Int, whole: Int) {
-  require 0 <= part <= whole, whole > 0, covers(disc, a, b, part, whole)
-
-  (dx, dy) = (b.x - a.x, b.y - a.y)
-  (cx, cy) = (disc.center.x - a.x, disc.center.y - a.y)
-  along = cx * dx + cy * dy
-  across = cx * dy - cy * dx
-  claim if along <= 0 {
-    squared_distance(a, disc.center) <= disc.radius * disc.radius
-  }
-
-  claim if along >= squared_distance(a, b) {
-    squared_distance(b, disc.center) <= disc.radius * disc.radius
-  }
-
-  claim across * across <= disc.radius * disc.radius * squared_distance(a, b)
-
-  end_is_nearest(cx, cy, dx, dy, disc.radius, part, whole)
-  end_is_nearest(cx - dx, cy - dy, -dx, -dy, disc.radius, whole - part, whole)
-  foot_is_nearest(cx, cy, dx, dy, disc.radius, part, whole)
-}
-
-// In these lemmas the pole runs from (0, 0) to (dx, dy), and the disc's center is (cx, cy).
-spec fn squared_gap(cx: Int, cy: Int, dx: Int, dy: Int, part: Int, whole: Int) -> Int {
-  (part * dx - whole * cx) * (part * dx - whole * cx)
-    + (part * dy - whole * cy) * (part * dy - whole * cy)
-}
-
-proof fn end_is_nearest(cx: Int, cy: Int, dx: Int, dy: Int, radius: Int, part: Int, whole: Int) {
-  require part >= 0, whole > 0
-  require squared_gap(cx, cy, dx, dy, part, whole) <= whole * whole * radius * radius
-  claim if cx * dx + cy * dy <= 0 { cx * cx + cy * cy <= radius * radius }
-}
-
-proof fn foot_is_nearest(cx: Int, cy: Int, dx: Int, dy: Int, radius: Int, part: Int, whole: Int) {
-  require whole > 0
-  require squared_gap(cx, cy, dx, dy, part, whole) <= whole * whole * radius * radius
-
-  across = cx * dy - cy * dx
-  length = dx * dx + dy * dy
-  claim across * across <= radius * radius * length
-
-  gap = squared_gap(cx, cy, dx, dy, part, whole)
-  slide = part * length - whole * (cx * dx + cy * dy)
-  prove gap * length == slide * slide + whole * whole * across * across
-  mul_monotonic(gap, whole * whole * radius * radius, length)
-  prove whole * whole * across * across <= whole * whole * radius * radius * length
 }
