@@ -110,9 +110,21 @@ pub fn Frame.lash(edit self, span: Span) {
 // Takes off a brace, and returns false if there's none there. Braces on longer spares then move
 // down to the freed one where it reaches, so that the order of play never wastes a long spare.
 pub fn Frame.unlash(edit self, span: Span) -> Bool {
+  claim result == (old @uses).has(span)
+  claim every other: Span {
+    @uses.has(other) == (other != span and (old @uses).has(other))
+  }
+
+  claim result or @uses == old @uses
+  claim identical(@kite, old @kite)
+
   var freed = @uses.find(span) else return false
   @uses[freed] = none
+  spec others = @uses
   for spare in freed + 1..@uses.size {
+    invariant freed < spare and freed < @uses.size and @uses[freed] is none
+    invariant is_permutation(@uses, others)
+
     if @uses[spare] is some(other) and is_long_enough(@kite, freed, other) {
       @uses.swap(freed, spare)
       freed = spare
