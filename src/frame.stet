@@ -2,6 +2,8 @@
 import ./geometry { Length, Span, squared_distance, touches }
 import ./kite { Kite }
 
+part frame_proofs
+
 // `uses` has one place for each spare in the bundle, so no spare can be in two places.
 pub type Frame { pub readonly kite: Frozen<Kite>, pub readonly uses: List<Span?> }
   claim @uses.size == @kite.bundle.size
@@ -13,6 +15,8 @@ pub type Frame { pub readonly kite: Frozen<Kite>, pub readonly uses: List<Span?>
   claim every i in 0..@uses.size {
     every j in 0..@uses.size { i == j or @uses[i] is none or @uses[i] != @uses[j] }
   }
+  // No brace could move down to a spare that's unused.
+  claim every spare, use in @uses { use is not none or is_outgrown(@kite, @uses, spare) }
 
 pub spec fn is_open(kite: Kite, span: Span) -> Bool {
   span.to < kite.points.size and not kite.fixed.has(span) and every painting in kite.paintings {
@@ -23,6 +27,22 @@ pub spec fn is_open(kite: Kite, span: Span) -> Bool {
 pub spec fn reaches(kite: Kite, length: Length, span: Span) -> Bool {
   span.to < kite.points.size
     and squared_distance(kite.points[span.from], kite.points[span.to]) <= length * length
+}
+
+// Whether this spare is too short for every brace that's on a later one.
+spec fn is_outgrown(kite: Kite, uses: [Span?], spare: Int) -> Bool {
+  0 <= spare < kite.bundle.size and every later in spare + 1..uses.size {
+    if uses[later] is some(span) { not reaches(kite, kite.bundle[spare], span) }
+  }
+}
+
+// Any way to share out the bundle, however wasteful, that has all of these braces and maybe more.
+pub spec fn is_sharing(kite: Kite, uses: [Span?], sharing: [Span?]) -> Bool {
+  sharing.size == kite.bundle.size
+    and every spare, use in sharing {
+      if use is some(span) { reaches(kite, kite.bundle[spare], span) }
+    }
+    and every use in uses { use is none or sharing.has(use) }
 }
 
 pub type Refusal =
@@ -69,6 +89,14 @@ pub fn Frame.spare_for(self, span: Span) -> Size? {
     spare < @uses.size and @uses[spare] is none and reaches(@kite, @kite.bundle[spare], span)
   }
 
+  claim if result is some(spare) {
+    every other, use in @uses {
+      if use is none and reaches(@kite, @kite.bundle[other], span) {
+        spare <= other and @kite.bundle[spare] <= @kite.bundle[other]
+      }
+    }
+  }
+
   claim if result is none {
     every spare, use in @uses {
       use is not none or not reaches(@kite, @kite.bundle[spare], span)
@@ -91,6 +119,15 @@ pub fn Frame.lash(edit self, span: Span) {
     any spare, use in old @uses {
       use is none and @uses == (old @uses).with_item_at(spare, span)
     }
+  }
+
+  // A brace isn't refused where moving the others to different spares would have made room for it.
+  claim every sharing: List<Span?> {
+    if is_sharing(@kite, old @uses, sharing) and sharing.has(span) {
+      succeeds == (is_open(@kite, span) and not (old @uses).has(span))
+    }
+  } by {
+    a_spare_is_left(old self, sharing, span)
   }
 
   claim if fails { @uses == old @uses }
@@ -124,6 +161,13 @@ pub fn Frame.unlash(edit self, span: Span) -> Bool {
   for spare in freed + 1..@uses.size {
     invariant freed < spare and freed < @uses.size and @uses[freed] is none
     invariant is_permutation(@uses, others)
+    invariant every i, use in @uses {
+      use is not none or i == freed or is_outgrown(@kite, @uses, i)
+    }
+
+    invariant every i in freed + 1..spare {
+      if @uses[i] is some(other) { not reaches(@kite, @kite.bundle[freed], other) }
+    }
 
     if @uses[spare] is some(other) and is_long_enough(@kite, freed, other) {
       @uses.swap(freed, spare)
@@ -132,6 +176,17 @@ pub fn Frame.unlash(edit self, span: Span) -> Bool {
   }
 
   true
+}
+
+// The same braces leave the same spares, in whatever order they were put on and taken off.
+pub proof fn order_of_play_is_ignored(a: Frame, b: Frame) {
+  require identical(a.kite, b.kite), every span: Span { a.uses.has(span) == b.uses.has(span) }
+  claim every spare, use in a.uses { (use is none) == (b.uses[spare] is none) } by {
+    uses_fewest_from(a, b.uses, spare)
+    uses_fewest_from(b, a.uses, spare)
+    uses_fewest_from(a, b.uses, spare + 1)
+    uses_fewest_from(b, a.uses, spare + 1)
+  }
 }
 
 fn is_long_enough(kite: Kite, spare: Size, span: Span) -> Bool {

@@ -1,3 +1,4 @@
+import ./catalog { kites }
 import ./geometry { all_spans }
 import ./samples { braced, hexagon, span, spans }
 
@@ -67,5 +68,26 @@ test "a brace is refused only if no sharing of the bundle would fit it" (choices
 
     expect Set.of(frame.braces()) == Set.of(model)
     expect frame.spares_left().size == 4 - model.size
+  }
+}
+
+test "on every kite, the spares that are left depend only on the braces" (choices: List<u8>) {
+  kite = kites[each(0..kites.size)]
+  clear = kite.clear_spans()
+  var frame = Frame.new(kite), model = List<Span>()
+  for choice in choices {
+    chosen = clear[Int(choice) % clear.size]
+    if not model.has(chosen) and can_share(kite, model + [chosen]) {
+      frame.lash(chosen)
+      model.push(chosen)
+    } else {
+      expect frame.lash(chosen) fails _
+      if not model.is_empty() { expect frame.unlash(model.remove(Int(choice) % model.size)) }
+    }
+
+    var afresh = Frame.new(kite)
+    for brace in clear.filter(brace => model.has(brace)) { afresh.lash(brace) }
+    expect frame.spares_left() == afresh.spares_left()
+    expect Set.of(frame.braces()) == Set.of(model)
   }
 }
