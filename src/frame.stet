@@ -52,6 +52,22 @@ pub type Refusal =
   | bundle_empty
   | too_far(longest_left: Length)
 
+// What each refusal tells the player.
+spec fn is_true_of(frame: Frame, span: Span, refusal: Refusal) -> Bool {
+  kite = frame.kite
+  match refusal {
+    :no_such_joint => span.to >= kite.points.size
+    :already_there => kite.fixed.has(span) or frame.uses.has(span)
+    :crosses(name) => span.to < kite.points.size and any painting in kite.paintings {
+      painting.name == name and touches(painting.disc, kite.points[span.from], kite.points[span.to])
+    }
+    :bundle_empty => every use in frame.uses { use is not none }
+    :too_far(longest) => not reaches(kite, longest, span)
+      and any spare, use in frame.uses { use is none and kite.bundle[spare] == longest }
+      and every spare, use in frame.uses { use is not none or kite.bundle[spare] <= longest }
+  }
+}
+
 pub fn Frame.new(take kite: Kite) -> Frame {
   uses = List<Span?>.filled(kite.bundle.size, none)
   Frame { kite: Frozen.of(kite), uses }
@@ -69,6 +85,12 @@ pub fn Frame.poles(self) -> List<Span> {
 
 // The lengths of the unused spares, shortest first.
 pub fn Frame.spares_left(self) -> List<Length> {
+  claim result.size == @uses.count(use => use is none)
+  claim if result.last() is some(longest) {
+    any spare, use in @uses { use is none and @kite.bundle[spare] == longest }
+      and every spare, use in @uses { use is not none or @kite.bundle[spare] <= longest }
+  }
+
   var left = List<Length>()
   for spare, use in @uses {
     if use is none { left.push(@kite.bundle[spare]) }
@@ -130,6 +152,7 @@ pub fn Frame.lash(edit self, span: Span) {
     a_spare_is_left(old self, sharing, span)
   }
 
+  claim if fails refusal { is_true_of(old self, span, refusal) }
   claim if fails { @uses == old @uses }
   claim identical(@kite, old @kite)
 
