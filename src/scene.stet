@@ -1,8 +1,8 @@
 // What there is to show of a frame: its verdict, and a flex to explain it.
 import ./frame { Frame }
 import ./geometry { Span }
-import ./rigidity { Flex, clearest_flexes, is_flex }
-import ./verdict { Verdict, is_ready, judge, without }
+import ./rigidity { Flex, clearest_flexes, is_flex, is_stiff }
+import ./verdict { Verdict, are_weak_poles, is_ready, judge, without }
 
 // What the player asked to see: a pole to imagine broken, and how many flexes to pass over.
 pub data Focus { snapped: Span? = none, turn: Size = 0 }
@@ -12,6 +12,15 @@ pub data Scene { verdict: Verdict, lost: Span?, ways: List<Flex>, turn: Size }
 
 pub fn Scene.of(frame: Frame, focus: Focus) -> Scene {
   claim (result.verdict is :ready) == is_ready(frame)
+  claim (result.verdict is :loose) == not is_stiff(frame.kite.points, frame.poles())
+  claim if result.verdict is :fragile(weak) { are_weak_poles(frame, weak) }
+  claim if focus.snapped is none and result.verdict is :fragile(weak) {
+    result.lost is some(pole) and weak.has(pole)
+  } else {
+    result.lost == focus.snapped
+  }
+
+  claim result.ways.is_empty() == is_stiff(frame.kite.points, standing_poles(frame, result.lost))
   claim every flex in result.ways {
     is_flex(frame.kite.points, standing_poles(frame, result.lost), flex)
   }
@@ -24,6 +33,12 @@ pub fn Scene.of(frame: Frame, focus: Focus) -> Scene {
 
 // The flex to draw.
 pub fn Scene.flex(self) -> read Flex? {
+  claim if result is some(flex) {
+    any way in @ways { identical(way, flex) }
+  } else {
+    @ways.is_empty()
+  }
+
   if @ways.is_empty() { none } else { @ways[@turn % @ways.size] }
 }
 

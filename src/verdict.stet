@@ -15,9 +15,19 @@ pub spec fn is_ready(frame: Frame) -> Bool {
     })
 }
 
+// Whether these are all the poles that the frame would flex without, and no others.
+pub spec fn are_weak_poles(frame: Frame, weak: [Span]) -> Bool {
+  weak == frame.poles().filter(lost => is_needed(frame.kite.points, frame.poles(), lost))
+}
+
+spec fn is_needed(points: [Point], poles: [Span], lost: Span) -> Bool {
+  not is_stiff(points, poles.filter(pole => pole != lost))
+}
+
 pub fn judge(frame: Frame) -> Verdict {
   claim (result is :ready) == is_ready(frame)
   claim (result is :loose) == not is_stiff(frame.kite.points, frame.poles())
+  claim if result is :fragile(weak) { not weak.is_empty() and are_weak_poles(frame, weak) }
 
   poles = frame.poles()
   if not holds_shape(frame.kite.points, poles) { return :loose }
@@ -40,6 +50,7 @@ fn weak_poles(points: [Point], poles: [Span]) -> List<Span> {
   }
 
   claim every lost in result { poles.has(lost) }
+  claim result == poles.filter(lost => is_needed(points, poles, lost))
 
   var weak = List<Span>()
   for lost in poles {
