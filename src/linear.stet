@@ -2,6 +2,8 @@
 // the equation "row[0] * x[0] + row[1] * x[1] + ... = 0".
 import big { Integer }
 
+part linear_proofs
+
 // A value for each unknown. Unlike an Int in code, these can be of any size.
 pub spec data Unknowns { values: List<Int> }
 
@@ -9,6 +11,10 @@ pub spec fn Unknowns.at(self, index: Int) -> Int { @values.get(index) else 0 }
 
 pub spec fn entry(row: [Integer], index: Int) -> Int {
   if 0 <= index < row.size { row[index].value() } else { 0 }
+}
+
+pub spec fn values_of(solution: [Integer]) -> Unknowns {
+  Unknowns { values: solution.map(value => value.value()) }
 }
 
 // The left side of the equation, as far as its first `width` unknowns.
@@ -28,9 +34,38 @@ pub spec fn is_all_zero(x: Unknowns, width: Int) -> Bool {
   every i in 0..width { x.at(i) == 0 }
 }
 
+// The first unknown that isn't zero.
+pub spec fn lead(x: Unknowns) -> Int { x.values.find_where(value => value != 0) else -1 }
+
+// Each of these is alone in having a value at its lead, so none is a mix of the others.
+pub spec fn have_own_leads(xs: [Unknowns]) -> Bool {
+  every i in 0..xs.size {
+    every j in 0..xs.size { (xs[j].at(lead(xs[i])) != 0) == (i == j) }
+  }
+}
+
+pub spec fn is_zero_at_leads(xs: [Unknowns], other: Unknowns) -> Bool {
+  every x in xs { other.at(lead(x)) == 0 }
+}
+
+// Independent solutions whose leads are all the unknowns that the equations leave free.
+pub spec fn is_basis(rows: [List<Integer>], xs: [Unknowns], width: Int) -> Bool {
+  opaque
+  have_own_leads(xs)
+    and every x in xs { x.values.size == width and solves(rows, x, width) }
+    and every x: Unknowns {
+      if solves(rows, x, width) and is_zero_at_leads(xs, x) { is_all_zero(x, width) }
+    }
+}
+
+pub spec fn values_of_each(found: [List<Integer>]) -> [Unknowns] {
+  found.map(solution => values_of(solution))
+}
+
 // Returns independent solutions for the first `width` unknowns, of which every other solution is a
 // mix. It eliminates the last unknown, solves for the rest, and then works that one out.
 pub fn solutions(rows: [List<Integer>], width: Size) -> List<List<Integer>> {
+  claim is_basis(rows, values_of_each(result), width)
   claim every x: Unknowns {
     if result.is_empty() and solves(rows, x, width) { is_all_zero(x, width) }
   }
@@ -39,18 +74,30 @@ pub fn solutions(rows: [List<Integer>], width: Size) -> List<List<Integer>> {
   last = width - 1
   pivot = rows.first_where(row => not row[last].is_zero()) else {
     // No equation limits the last unknown.
-    var found = solutions(rows, last).map(solution => solution + [Integer.from_int(0)])
+    shorter = solutions(rows, last)
+    var found = shorter.map(solution => solution + [Integer.from_int(0)])
     found.push(List.filled_by(width, i => Integer.from_int(if i == last { 1 } else { 0 })))
+    proof basis_with_free_unknown(rows, values_of_each(shorter), values_of_each(found), last)
     return found
   }
 
-  solutions(eliminate_from_all(rows, pivot, last), last).map(solution => extended(solution, pivot))
+  rest = eliminate_from_all(rows, pivot, last)
+  shorter = solutions(rest, last)
+  found = shorter.map(solution => extended(solution, pivot))
+  proof basis_with_pivot(rows, pivot, rest, values_of_each(shorter), values_of_each(found), last)
+  found
 }
 
 // The equations that follow from `rows` and `pivot`, and don't involve the unknown `last`.
 fn eliminate_from_all(rows: [List<Integer>], pivot: [Integer], last: Size) -> List<List<Integer>> {
   claim every x: Unknowns {
     if solves(rows, x, last + 1) and left_side(pivot, x, last + 1) == 0 { solves(result, x, last) }
+  }
+
+  claim every x: Unknowns {
+    if entry(pivot, last) != 0 and left_side(pivot, x, last + 1) == 0 and solves(result, x, last) {
+      solves(rows, x, last + 1)
+    }
   }
 
   var rest = List<List<Integer>>()
@@ -62,6 +109,14 @@ fn eliminate(row: [Integer], pivot: [Integer], last: Size) -> List<Integer> {
   claim every x: Unknowns {
     if left_side(row, x, last + 1) == 0 and left_side(pivot, x, last + 1) == 0 {
       left_side(result, x, last) == 0
+    }
+  }
+
+  claim every x: Unknowns {
+    if entry(pivot, last) != 0
+        and left_side(pivot, x, last + 1) == 0
+        and left_side(result, x, last) == 0 {
+      left_side(row, x, last + 1) == 0
     }
   }
 
@@ -80,17 +135,32 @@ fn eliminate(row: [Integer], pivot: [Integer], last: Size) -> List<Integer> {
 
 // Adds the value that the pivot gives the next unknown, and scales the rest to keep it whole.
 fn extended(solution: [Integer], pivot: [Integer]) -> List<Integer> {
+  claim result.size == solution.size + 1
+  claim if entry(pivot, solution.size) != 0 {
+    is_extension(values_of(result), values_of(solution), pivot, solution.size)
+  }
+
   var next = Integer.from_int(0)
-  for i, value in solution { next = next.sub(pivot[i].mul(value)) }
-  in_lowest_terms(solution.map(value => value.mul(pivot[solution.size])) + [next])
+  for i, value in solution {
+    invariant next.value() == -left_side(pivot, values_of(solution), i)
+
+    next = next.sub(pivot[i].mul(value))
+  }
+
+  whole = solution.map(value => value.mul(pivot[solution.size])) + [next]
+  reduced = in_lowest_terms(whole)
+  proof extending(values_of(solution), pivot, values_of(whole), values_of(reduced), solution.size)
+  reduced
 }
 
 // Divides out the common factor. Without this, the digits would double at each elimination.
 fn in_lowest_terms(row: [Integer]) -> List<Integer> {
+  claim result.size == row.size and is_proportional(values_of(result), values_of(row), row.size)
   claim every x: Unknowns {
-    if left_side(row, x, row.size) == 0 { left_side(result, x, row.size) == 0 }
+    (left_side(row, x, row.size) == 0) == (left_side(result, x, row.size) == 0)
   }
 
+  proof in_ratio(values_of(row), values_of(row), Ratio { top: 1, bottom: 1 }, row.size)
   var common = big.Nat.zero()
   for value in row {
     common = common.gcd(value.magnitude)
@@ -106,6 +176,12 @@ fn in_lowest_terms(row: [Integer]) -> List<Integer> {
     mixing(row, reduced, reduced, divisor.value(), 0, x, row.size)
   }
 
+  proof in_ratio(
+    values_of(reduced),
+    values_of(row),
+    Ratio { top: 1, bottom: divisor.value() },
+    row.size,
+  )
   reduced
 }
 
@@ -115,20 +191,4 @@ fn exact_quotient(value: Integer, divisor: Integer) -> Integer {
   division = value.div_rem_truncated(divisor) else panic("the divisor isn't zero")
   if not division.remainder.is_zero() { panic("a common factor leaves no remainder") }
   division.quotient
-}
-
-// Mixing two rows mixes their left sides in the same way.
-proof fn mixing(
-  mixed: [Integer],
-  p: [Integer],
-  q: [Integer],
-  a: Int,
-  b: Int,
-  x: Unknowns,
-  width: Int,
-) {
-  require every i in 0..width { entry(mixed, i) == entry(p, i) * a - entry(q, i) * b }
-  claim left_side(mixed, x, width) == left_side(p, x, width) * a - left_side(q, x, width) * b
-
-  if width > 0 { mixing(mixed, p, q, a, b, x, width - 1) }
 }
