@@ -42,6 +42,10 @@ pub fn squared_distance(a: Point, b: Point) -> Int {
   (a.x - b.x) * (a.x - b.x) + (a.y - b.y) * (a.y - b.y)
 }
 
+pub fn are_in_line(a: Point, b: Point, c: Point) -> Bool {
+  (b.x - a.x) * (c.y - a.y) == (b.y - a.y) * (c.x - a.x)
+}
+
 // The shortest whole length that reaches from a to b.
 pub fn length_needed(a: Point, b: Point) -> Int {
   claim result >= 0 and result * result >= squared_distance(a, b)

@@ -1,5 +1,5 @@
 // A puzzle as it's handed to the player.
-import ./geometry { Disc, Length, Point, Span, all_spans, length_needed, ring_radius }
+import ./geometry { Disc, Length, Point, Span, all_spans, are_in_line, length_needed, ring_radius }
 
 // A storm kite has to stay stiff after losing any one pole.
 pub type Weather = calm | storm
@@ -14,7 +14,11 @@ pub data Kite {
   fixed: List<Span>,
   paintings: List<Painting> = [],
   bundle: List<Length>,
-} where 3 <= points.size <= 26, bundle.is_sorted(), fixed.all(pole => pole.to < points.size)
+}
+  where 3 <= points.size <= 26,
+    not are_in_line(points[0], points[1], points[2]),
+    bundle.is_sorted(),
+    fixed.all(pole => pole.to < points.size)
 
 // The 36 places on the ring whose coordinates are whole, clockwise from the top.
 pub fn ring_place(number: Int) -> Point {

@@ -2,10 +2,12 @@
 // speed to the right, and unknown 2j + 1 its speed upward. A pole resists any motion that would
 // change the distance between its ends.
 import big { Integer }
-import ./geometry { Joint, Point, Span, all_spans }
-import ./linear { Unknowns, entry, is_all_zero, left_side, solves }
+import ./geometry { Joint, Point, Span, all_spans, are_in_line }
+import ./linear {
+  Unknowns, entry, have_own_leads, is_all_zero, is_zero_at_leads, lead, left_side, solves,
+}
 
-part rigidity_proofs
+part rigidity_proofs, rigidity_ways
 
 // How fast the span's length changes in this motion, times that length.
 pub spec fn stretch(points: [Point], span: Span, motion: Unknowns) -> Int {
@@ -34,11 +36,54 @@ pub spec fn is_flex(points: [Point], poles: [Span], flex: Flex) -> Bool {
   is_unresisted(points, poles, flex.motion()) and not keeps_shape(points, flex.motion())
 }
 
+// A Kite's points always are: each has a letter, and the first three make a triangle.
+pub spec fn are_spread_out(points: [Point]) -> Bool {
+  3 <= points.size <= 26 and not are_in_line(points[0], points[1], points[2])
+}
+
+// The span's stretch when all of these motions happen at once, each multiplied by its weight.
+spec fn mixed_stretch(points: [Point], span: Span, motions: [Unknowns], weights: Unknowns) -> Int {
+  last = motions.size - 1
+  if last < 0 { return 0 }
+  mixed_stretch(points, span, motions[..last], weights)
+    + weights.at(last) * stretch(points, span, motions[last])
+}
+
+// No way is repeated, even as a mix of the others: every mix of them changes the shape.
+spec fn are_independent(points: [Point], motions: [Unknowns]) -> Bool {
+  every weights: Unknowns {
+    if every span: Span { mixed_stretch(points, span, motions, weights) == 0 } {
+      is_all_zero(weights, motions.size)
+    }
+  }
+}
+
+// Weights that are fractions, with one denominator.
+spec data Fractions { tops: Unknowns, bottom: Int }
+
+// Whether the motion changes the shape just as some mix of the others does.
+spec fn is_mix_of(points: [Point], motions: [Unknowns], motion: Unknowns) -> Bool {
+  any weights: Fractions {
+    weights.bottom != 0 and every span: Span {
+      weights.bottom * stretch(points, span, motion)
+        == mixed_stretch(points, span, motions, weights.tops)
+    }
+  }
+}
+
+// What "it can shift in N ways" means: no way is repeated, and none is left out.
+pub spec fn are_the_ways(points: [Point], poles: [Span], ways: [Flex]) -> Bool {
+  opaque
+  are_independent(points, motions_of(ways)) and every motion: Unknowns {
+    if is_unresisted(points, poles, motion) { is_mix_of(points, motions_of(ways), motion) }
+  }
+}
+
 pub type Flex { speeds: List<Integer> }
 
-pub spec fn Flex.motion(self) -> Unknowns {
-  Unknowns { values: @speeds.map(speed => speed.value()) }
-}
+pub spec fn Flex.motion(self) -> Unknowns { linear.values_of(@speeds) }
+
+spec fn motions_of(ways: [Flex]) -> [Unknowns] { ways.map(flex => flex.motion()) }
 
 pub fn Flex.velocity(self, joint: Joint) -> (Integer, Integer) {
   (@speeds[2 * joint], @speeds[2 * joint + 1])
@@ -72,6 +117,10 @@ pub fn flexes(points: [Point], poles: [Span], held: Span = Span { from: 0, to: 1
   require held.to < points.size, points[held.from] != points[held.to]
   claim if result.is_empty() { is_stiff(points, poles) }
   claim every flex in result { is_flex(points, poles, flex) }
+  claim is_basis_for_some_hold(points, poles, motions_of(result))
+  claim if are_spread_out(points) { are_the_ways(points, poles, result) } by {
+    basis_gives_the_ways(points, poles, result)
+  }
 
   found = linear.solutions(equations(points, poles, held), 2 * points.size)
   prove every motion: Unknowns {
@@ -80,27 +129,38 @@ pub fn flexes(points: [Point], poles: [Span], held: Span = Span { from: 0, to: 1
     steadying(points, poles, held, motion)
   }
 
-  found.map(speeds => checked(points, poles, Flex { speeds }))
+  ways = found.map(speeds => checked(points, poles, Flex { speeds }))
+  prove motions_of(ways) == linear.values_of_each(found)
+  prove is_held_basis(points, poles, held, motions_of(ways))
+  ways
 }
 
 // The flexes to show a player: with whichever pole held still moves the fewest joints.
 pub fn clearest_flexes(points: [Point], poles: [Span]) -> List<Flex> {
   claim if result.is_empty() { is_stiff(points, poles) }
   claim every flex in result { is_flex(points, poles, flex) }
+  claim if are_spread_out(points) { are_the_ways(points, poles, result) } by {
+    basis_gives_the_ways(points, poles, result)
+  }
 
   var best = flexes(points, poles)
   for held in poles {
+    invariant is_basis_for_some_hold(points, poles, motions_of(best))
+
     found = flexes(points, poles, held)
     if clutter(found) < clutter(best) { best = found }
   }
 
-  best.sorted_by(flex => flex.moving_joints().size)
+  spec unsorted = best
+  ways = best.sorted_by(flex => flex.moving_joints().size)
+  proof reordering(points, poles, unsorted, ways)
+  ways
 }
 
 fn clutter(found: [Flex]) -> Int { found.sum(flex => flex.moving_joints().size) }
 
 fn checked(points: [Point], poles: [Span], take flex: Flex) -> Flex {
-  claim is_flex(points, poles, result)
+  claim is_flex(points, poles, result) and identical(result, old flex)
 
   if poles.any(pole => flex.strains(points, pole)) {
     panic("a pole resists the flex that was found")
@@ -124,9 +184,8 @@ spec fn is_held(points: [Point], held: Span, motion: Unknowns) -> Bool {
 // Three equations that hold the kite in place, and then one for each pole.
 fn equations(points: [Point], poles: [Span], held: Span) -> List<List<Integer>> {
   claim every motion: Unknowns {
-    if is_held(points, held, motion) and is_unresisted(points, poles, motion) {
-      solves(result, motion, 2 * points.size)
-    }
+    solves(result, motion, 2 * points.size)
+      == (is_held(points, held, motion) and is_unresisted(points, poles, motion))
   }
 
   (a, b) = (points[held.from], points[held.to])

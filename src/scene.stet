@@ -1,7 +1,7 @@
 // What there is to show of a frame: its verdict, and a flex to explain it.
 import ./frame { Frame }
 import ./geometry { Span }
-import ./rigidity { Flex, clearest_flexes, is_flex, is_stiff }
+import ./rigidity { Flex, are_the_ways, clearest_flexes, is_flex, is_stiff }
 import ./verdict { Verdict, are_weak_poles, is_ready, judge, without }
 
 // What the player asked to see: a pole to imagine broken, and how many flexes to pass over.
@@ -21,6 +21,7 @@ pub fn Scene.of(frame: Frame, focus: Focus) -> Scene {
   }
 
   claim result.ways.is_empty() == is_stiff(frame.kite.points, standing_poles(frame, result.lost))
+  claim are_the_ways(frame.kite.points, standing_poles(frame, result.lost), result.ways)
   claim every flex in result.ways {
     is_flex(frame.kite.points, standing_poles(frame, result.lost), flex)
   }

@@ -75,6 +75,25 @@ test "flex goes around the ways to flex" {
   expect reply_to("kite 2;flex;flex") == reply_to("kite 2;reset")
 }
 
+// A calm kite has no spare to waste, so each brace of an answer stops exactly one way.
+test "a calm kite can shift in as many ways as it lacks braces, and flex shows each once" {
+  at = each(0..7)
+  var game = Session.new(false)
+  _ = game.respond("kite {at + 1}")
+  for done, brace in spans(answers[at]) {
+    count = kites[at].bundle.size - done
+    wording = if count == 1 { "can shift in one way:" } else { "can shift in {count} ways." }
+    var shown = Set<Text>()
+    for _ in 0..count {
+      expect game.respond("flex").contains(wording)
+      _ = shown.add(game.respond("exact"))
+    }
+
+    expect shown.size == count
+    _ = game.respond(brace.name())
+  }
+}
+
 expect reply_to("kite 8;BF DF;flex").contains("Without AD (×) it can shift in one way:")
 
 test "snap only imagines the loss" {
