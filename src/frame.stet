@@ -29,6 +29,12 @@ pub spec fn reaches(kite: Kite, length: Length, span: Span) -> Bool {
     and squared_distance(kite.points[span.from], kite.points[span.to]) <= length * length
 }
 
+pub spec fn can_lash(frame: Frame, span: Span) -> Bool {
+  is_open(frame.kite, span) and not frame.uses.has(span) and any spare, use in frame.uses {
+    use is none and reaches(frame.kite, frame.kite.bundle[spare], span)
+  }
+}
+
 // Whether this spare is too short for every brace that's on a later one.
 spec fn is_outgrown(kite: Kite, uses: [Span?], spare: Int) -> Bool {
   0 <= spare < kite.bundle.size and every later in spare + 1..uses.size {
@@ -75,7 +81,16 @@ pub fn Frame.new(take kite: Kite) -> Frame {
 
 pub fn Frame.braces(self) -> List<Span> { @uses.filter_map(use => use) }
 
+pub spec fn poles_of(frame: Frame) -> [Span] {
+  claim every span: Span {
+    result.has(span) == (frame.kite.fixed.has(span) or frame.uses.has(span))
+  }
+
+  frame.kite.fixed + frame.uses.filter_map(use => use)
+}
+
 pub fn Frame.poles(self) -> List<Span> {
+  claim result == poles_of(self)
   claim every span: Span {
     result.has(span) == (@kite.fixed.has(span) or @uses.has(span))
   }
@@ -133,10 +148,7 @@ pub fn Frame.spare_for(self, span: Span) -> Size? {
 }
 
 pub fn Frame.lash(edit self, span: Span) {
-  claim succeeds
-    == (is_open(@kite, span)
-      and not (old @uses).has(span)
-      and any spare, use in old @uses { use is none and reaches(@kite, @kite.bundle[spare], span) })
+  claim succeeds == can_lash(old self, span)
   claim if succeeds {
     any spare, use in old @uses {
       use is none and @uses == (old @uses).with_item_at(spare, span)

@@ -1,5 +1,5 @@
 // What there is to show of a frame: its verdict, and a flex to explain it.
-import ./frame { Frame }
+import ./frame { Frame, poles_of }
 import ./geometry { Span }
 import ./rigidity { Flex, are_the_ways, clearest_flexes, is_flex, is_stiff }
 import ./verdict { Verdict, are_weak_poles, is_ready, judge, without }
@@ -10,9 +10,13 @@ pub data Focus { snapped: Span? = none, turn: Size = 0 }
 // `ways` are the flexes of the frame without its `lost` pole, if there is one.
 pub data Scene { verdict: Verdict, lost: Span?, ways: List<Flex>, turn: Size }
 
+spec fn poles_but(frame: Frame, lost: Span?) -> [Span] {
+  poles_of(frame).filter(pole => pole != lost)
+}
+
 pub fn Scene.of(frame: Frame, focus: Focus) -> Scene {
   claim (result.verdict is :ready) == is_ready(frame)
-  claim (result.verdict is :loose) == not is_stiff(frame.kite.points, frame.poles())
+  claim (result.verdict is :loose) == not is_stiff(frame.kite.points, poles_of(frame))
   claim if result.verdict is :fragile(weak) { are_weak_poles(frame, weak) }
   claim if focus.snapped is none and result.verdict is :fragile(weak) {
     result.lost is some(pole) and weak.has(pole)
@@ -20,10 +24,10 @@ pub fn Scene.of(frame: Frame, focus: Focus) -> Scene {
     result.lost == focus.snapped
   }
 
-  claim result.ways.is_empty() == is_stiff(frame.kite.points, standing_poles(frame, result.lost))
-  claim are_the_ways(frame.kite.points, standing_poles(frame, result.lost), result.ways)
+  claim result.ways.is_empty() == is_stiff(frame.kite.points, poles_but(frame, result.lost))
+  claim are_the_ways(frame.kite.points, poles_but(frame, result.lost), result.ways)
   claim every flex in result.ways {
-    is_flex(frame.kite.points, standing_poles(frame, result.lost), flex)
+    is_flex(frame.kite.points, poles_but(frame, result.lost), flex)
   }
 
   verdict = judge(frame)
@@ -48,5 +52,7 @@ fn weak_pole(verdict: Verdict, turn: Size) -> Span? {
 }
 
 fn standing_poles(frame: Frame, lost: Span?) -> List<Span> {
+  claim result == poles_but(frame, lost)
+
   if lost is some(pole) { without(frame.poles(), pole) } else { frame.poles() }
 }

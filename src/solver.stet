@@ -1,14 +1,36 @@
 // Searches for a way to finish a frame, for hints. At each step it finds one thing that's wrong,
 // and tries each brace that would help with that, since every answer must have one of them.
-import ./frame { Frame }
+import ./frame { Frame, can_lash }
 import ./geometry { Joint, Point, Span }
 import ./rigidity { Flex, flexes }
-import ./verdict { without }
+import ./verdict { is_ready, without }
 
 pub type Hint = nothing_to_do | add(Span) | remove(Span)
 
+// Whether `done` is the same kite, ready to raise, with all of this frame's braces still on.
+spec fn is_answer(frame: Frame, done: Frame) -> Bool {
+  identical(done.kite, frame.kite) and is_ready(done) and every span: Span {
+    if frame.uses.has(span) { done.uses.has(span) }
+  }
+}
+
+spec fn leads_to_answer(frame: Frame, added: [Span]) -> Bool {
+  any done: Frame {
+    is_answer(frame, done) and every span: Span {
+      done.uses.has(span) == (frame.uses.has(span) or added.has(span))
+    }
+  }
+}
+
 // Asks for a brace to come off only if there's no way to finish with all of them left on.
 pub fn hint(frame: Frame) -> Hint {
+  claim if result is :nothing_to_do { is_ready(frame) }
+  claim if result is :add(span) {
+    can_lash(frame, span) and any done: Frame { is_answer(frame, done) and done.uses.has(span) }
+  }
+
+  claim if result is :remove(span) { frame.uses.has(span) }
+
   if finish(frame) is some(added) {
     return if added.first() is some(span) { :add(span) } else { :nothing_to_do }
   }
@@ -28,6 +50,11 @@ pub fn hint(frame: Frame) -> Hint {
 pub fn finish(frame: Frame) -> List<Span>? { search(frame, frame.options()) }
 
 fn search(frame: Frame, allowed: [Span]) -> List<Span>? {
+  claim if result is some(added) { leads_to_answer(frame, added) }
+  claim if result is some(added) {
+    if added.first() is some(span) { can_lash(frame, span) } else { is_ready(frame) }
+  }
+
   var open = allowed.filter(span => frame.spare_for(span) is not none)
   for span in remedies(frame, open) else return [] {
     // Once a span has been tried, no later branch needs it.
@@ -43,6 +70,8 @@ fn search(frame: Frame, allowed: [Span]) -> List<Span>? {
 // Open spans, one of which is in every answer. It's empty at a dead end, and none if the frame is
 // ready. The cheap tests come first.
 fn remedies(frame: Frame, open: [Span]) -> List<Span>? {
+  claim if result is none { is_ready(frame) }
+
   (points, poles) = (frame.kite.points, frame.poles())
   spares = frame.spares_left().size
   to_lose = if frame.kite.weather is :storm { 1 } else { 0 }

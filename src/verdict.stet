@@ -1,5 +1,5 @@
 // Whether a frame is ready to raise.
-import ./frame { Frame }
+import ./frame { Frame, poles_of }
 import ./geometry { Point, Span }
 import ./rigidity { flexes, is_stiff }
 
@@ -9,15 +9,15 @@ pub type Verdict =
   | fragile(weak_poles: List<Span>)  // It's a storm kite, and would flex without any one of these.
 
 pub spec fn is_ready(frame: Frame) -> Bool {
-  is_stiff(frame.kite.points, frame.poles())
-    and (frame.kite.weather is :calm or every lost in frame.poles() {
-      is_stiff(frame.kite.points, frame.poles().filter(pole => pole != lost))
+  is_stiff(frame.kite.points, poles_of(frame))
+    and (frame.kite.weather is :calm or every lost in poles_of(frame) {
+      is_stiff(frame.kite.points, poles_of(frame).filter(pole => pole != lost))
     })
 }
 
 // Whether these are all the poles that the frame would flex without, and no others.
 pub spec fn are_weak_poles(frame: Frame, weak: [Span]) -> Bool {
-  weak == frame.poles().filter(lost => is_needed(frame.kite.points, frame.poles(), lost))
+  weak == poles_of(frame).filter(lost => is_needed(frame.kite.points, poles_of(frame), lost))
 }
 
 spec fn is_needed(points: [Point], poles: [Span], lost: Span) -> Bool {
@@ -26,7 +26,7 @@ spec fn is_needed(points: [Point], poles: [Span], lost: Span) -> Bool {
 
 pub fn judge(frame: Frame) -> Verdict {
   claim (result is :ready) == is_ready(frame)
-  claim (result is :loose) == not is_stiff(frame.kite.points, frame.poles())
+  claim (result is :loose) == not is_stiff(frame.kite.points, poles_of(frame))
   claim if result is :fragile(weak) { not weak.is_empty() and are_weak_poles(frame, weak) }
 
   poles = frame.poles()
