@@ -21,6 +21,8 @@ pub fn letter(joint: Joint) -> Char { Char(u8(Int('A') + joint)) }
 
 pub fn Span.name(self) -> Text { "{letter(@from)}{letter(@to)}" }
 
+pub spec fn Span.ends_at(self, joint: Int) -> Bool { @from == joint or @to == joint }
+
 // Reads two different letters, in either order and either case.
 pub fn Span.parse(word: Str) -> Span? {
   [first, second] = word.bytes else return none

@@ -7,7 +7,7 @@ import ./linear {
   Unknowns, entry, have_own_leads, is_all_zero, is_zero_at_leads, lead, left_side, solves,
 }
 
-part rigidity_proofs, rigidity_ways
+part rigidity_counts, rigidity_proofs, rigidity_ways
 
 // How fast the span's length changes in this motion, times that length.
 pub spec fn stretch(points: [Point], span: Span, motion: Unknowns) -> Int {
@@ -79,6 +79,16 @@ pub spec fn are_the_ways(points: [Point], poles: [Span], ways: [Flex]) -> Bool {
   }
 }
 
+// Whether it would take at least `count` more poles to make the frame stiff, wherever they went.
+pub spec fn lacks_poles(points: [Point], poles: [Span], count: Int) -> Bool {
+  every added: Poles {
+    if is_stiff(points, poles + added.spans) { added.spans.size >= count }
+  }
+}
+
+// Unlike a List in code, this can be of any size.
+pub spec data Poles { spans: List<Span> }
+
 pub type Flex { speeds: List<Integer> }
 
 pub spec fn Flex.motion(self) -> Unknowns { linear.values_of(@speeds) }
@@ -118,6 +128,10 @@ pub fn flexes(points: [Point], poles: [Span], held: Span = Span { from: 0, to: 1
   claim if result.is_empty() { is_stiff(points, poles) }
   claim every flex in result { is_flex(points, poles, flex) }
   claim is_basis_for_some_hold(points, poles, motions_of(result))
+  claim if are_spread_out(points) { lacks_poles(points, poles, result.size) } by {
+    a_pole_for_each_way(points, poles, motions_of(result))
+  }
+
   claim if are_spread_out(points) { are_the_ways(points, poles, result) } by {
     basis_gives_the_ways(points, poles, result)
   }
