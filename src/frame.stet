@@ -1,6 +1,6 @@
 // A kite with the braces that the player has lashed on so far.
 import ./geometry { Length, Span, squared_distance, touches }
-import ./kite { Kite }
+import ./kite { Kite, is_open }
 
 part frame_proofs
 
@@ -17,12 +17,6 @@ pub type Frame { pub readonly kite: Frozen<Kite>, pub readonly uses: List<Span?>
   }
   // No brace could move down to a spare that's unused.
   claim every spare, use in @uses { use is not none or is_outgrown(@kite, @uses, spare) }
-
-pub spec fn is_open(kite: Kite, span: Span) -> Bool {
-  span.to < kite.points.size and not kite.fixed.has(span) and every painting in kite.paintings {
-    not touches(painting.disc, kite.points[span.from], kite.points[span.to])
-  }
-}
 
 pub spec fn reaches(kite: Kite, length: Length, span: Span) -> Bool {
   span.to < kite.points.size
@@ -116,6 +110,8 @@ pub fn Frame.spares_left(self) -> List<Length> {
 
 // The spans that could be braced now, shortest first.
 pub fn Frame.options(self) -> List<Span> {
+  claim every span: Span { result.has(span) == can_lash(self, span) }
+
   @kite.clear_spans().filter(span => not @uses.has(span) and @spare_for(span) is not none)
 }
 
@@ -221,6 +217,32 @@ pub proof fn order_of_play_is_ignored(a: Frame, b: Frame) {
     uses_fewest_from(b, a.uses, spare)
     uses_fewest_from(a, b.uses, spare + 1)
     uses_fewest_from(b, a.uses, spare + 1)
+  }
+}
+
+// Whether `fuller` is the same kite, with all of this frame's braces and maybe more.
+pub spec fn is_part_of(frame: Frame, fuller: Frame) -> Bool {
+  identical(fuller.kite, frame.kite) and every span: Span {
+    if frame.uses.has(span) { fuller.uses.has(span) }
+  }
+}
+
+pub spec fn extra_braces(frame: Frame, fuller: Frame) -> [Span] {
+  claim every span: Span {
+    result.has(span) == (fuller.uses.has(span) and not frame.uses.has(span))
+  }
+
+  fuller.uses.filter(use => not frame.uses.has(use)).filter_map(use => use)
+}
+
+pub proof fn room_for_the_rest(frame: Frame, fuller: Frame) {
+  require is_part_of(frame, fuller)
+  claim every span in extra_braces(frame, fuller) { can_lash(frame, span) } by {
+    a_spare_is_left(frame, fuller.uses, span)
+  }
+
+  claim extra_braces(frame, fuller).size <= frame.uses.count(use => use is none) by {
+    enough_spares_are_left(frame, fuller)
   }
 }
 

@@ -55,3 +55,18 @@ proof fn a_spare_is_left(frame: Frame, sharing: [Span?], span: Span) {
     }
   }
 }
+
+proof fn enough_spares_are_left(frame: Frame, fuller: Frame) {
+  require is_part_of(frame, fuller)
+  claim extra_braces(frame, fuller).size <= frame.uses.count(use => use is none)
+
+  ours = frame.uses.filter(use => use is not none)
+  in_both = fuller.uses.filter(use => use is not none and frame.uses.has(use))
+  prove every use in ours { in_both.has(use) } by {
+    if use is some(span) { prove frame.uses.has(span) and fuller.uses.has(span) }
+  }
+
+  pigeonhole(ours, use => use, in_both)
+  prove in_both.size + fuller.uses.filter(use => not frame.uses.has(use)).size <= fuller.uses.size
+  prove ours.size + frame.uses.count(use => use is none) == frame.uses.size
+}

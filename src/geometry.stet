@@ -32,9 +32,22 @@ pub fn Span.parse(word: Str) -> Span? {
 }
 
 pub fn all_spans(joint_count: Size) -> List<Span> {
+  claim every span: Span { result.has(span) == (span.to < joint_count) }
+
   var spans = List<Span>()
   for from in 0..joint_count {
-    for to in from + 1..joint_count { spans.push(Span { from, to }) }
+    invariant every span: Span {
+      spans.has(span) == (span.to < joint_count and span.from < from)
+    }
+
+    for to in from + 1..joint_count {
+      invariant every span: Span {
+        spans.has(span)
+          == (span.to < joint_count and (span.from < from or (span.from == from and span.to < to)))
+      }
+
+      spans.push(Span { from, to })
+    }
   }
 
   spans

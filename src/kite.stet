@@ -1,5 +1,7 @@
 // A puzzle as it's handed to the player.
-import ./geometry { Disc, Length, Point, Span, all_spans, are_in_line, length_needed, ring_radius }
+import ./geometry {
+  Disc, Length, Point, Span, all_spans, are_in_line, length_needed, ring_radius, touches,
+}
 
 // A storm kite has to stay stiff after losing any one pole.
 pub type Weather = calm | storm
@@ -19,6 +21,12 @@ pub data Kite {
     not are_in_line(points[0], points[1], points[2]),
     bundle.is_sorted(),
     fixed.all(pole => pole.to < points.size)
+
+pub spec fn is_open(kite: Kite, span: Span) -> Bool {
+  span.to < kite.points.size and not kite.fixed.has(span) and every painting in kite.paintings {
+    not touches(painting.disc, kite.points[span.from], kite.points[span.to])
+  }
+}
 
 // The 36 places on the ring whose coordinates are whole, clockwise from the top.
 pub fn ring_place(number: Int) -> Point {
@@ -42,6 +50,8 @@ pub fn Kite.painting_across(self, span: Span) -> read Painting? {
 
 // The spans that have no fixed pole and are clear of the paint, shortest first.
 pub fn Kite.clear_spans(self) -> List<Span> {
+  claim every span: Span { result.has(span) == is_open(self, span) }
+
   all_spans(@points.size)
     .filter(span => not @fixed.has(span) and @painting_across(span) is none)
     .sorted_by(span => @length(span))

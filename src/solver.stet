@@ -1,16 +1,37 @@
 // Searches for a way to finish a frame, for hints. At each step it finds one thing that's wrong,
 // and tries each brace that would help with that, since every answer must have one of them.
-import ./frame { Frame, can_lash }
+import ./frame { Frame, can_lash, extra_braces, is_part_of, poles_of, room_for_the_rest }
 import ./geometry { Joint, Point, Span }
-import ./rigidity { Flex, flexes }
+import ./linear { Unknowns }
+import ./rigidity {
+  Flex, Poles, flexes, is_flex, is_stiff, is_unresisted, lacks_poles, stretch,
+  two_poles_at_each_joint,
+}
 import ./verdict { is_ready, without }
+
+part solver_proofs
 
 pub type Hint = nothing_to_do | add(Span) | remove(Span)
 
-// Whether `done` is the same kite, ready to raise, with all of this frame's braces still on.
-spec fn is_answer(frame: Frame, done: Frame) -> Bool {
-  identical(done.kite, frame.kite) and is_ready(done) and every span: Span {
-    if frame.uses.has(span) { done.uses.has(span) }
+// A way to finish: the frame with more braces, or none, and ready to raise.
+spec fn is_answer(frame: Frame, done: Frame) -> Bool { is_part_of(frame, done) and is_ready(done) }
+
+spec fn can_finish(frame: Frame) -> Bool {
+  any done: Frame { is_answer(frame, done) }
+}
+
+spec fn is_answer_from(frame: Frame, allowed: [Span], done: Frame) -> Bool {
+  is_answer(frame, done) and every span: Span {
+    if done.uses.has(span) { frame.uses.has(span) or allowed.has(span) }
+  }
+}
+
+spec fn is_one_needed(frame: Frame, allowed: [Span], spans: [Span]) -> Bool {
+  opaque
+  every done: Frame {
+    if is_answer_from(frame, allowed, done) {
+      any span in spans { done.uses.has(span) }
+    }
   }
 }
 
@@ -24,7 +45,8 @@ spec fn leads_to_answer(frame: Frame, added: [Span]) -> Bool {
 
 // Asks for a brace to come off only if there's no way to finish with all of them left on.
 pub fn hint(frame: Frame) -> Hint {
-  claim if result is :nothing_to_do { is_ready(frame) }
+  claim (result is :nothing_to_do) == is_ready(frame)
+  claim (result is :remove(_)) == not can_finish(frame)
   claim if result is :add(span) {
     can_lash(frame, span) and any done: Frame { is_answer(frame, done) and done.uses.has(span) }
   }
@@ -47,16 +69,44 @@ pub fn hint(frame: Frame) -> Hint {
 }
 
 // Braces from the spares that are left, which would make the frame ready to raise.
-pub fn finish(frame: Frame) -> List<Span>? { search(frame, frame.options()) }
+pub fn finish(frame: Frame) -> List<Span>? {
+  claim if result is some(added) { leads_to_answer(frame, added) } else { not can_finish(frame) }
+
+  options = frame.options()
+  prove every done: Frame {
+    if is_answer(frame, done) { is_answer_from(frame, options, done) }
+  } by {
+    room_for_the_rest(frame, done)
+  }
+
+  search(frame, options)
+}
 
 fn search(frame: Frame, allowed: [Span]) -> List<Span>? {
   claim if result is some(added) { leads_to_answer(frame, added) }
-  claim if result is some(added) {
-    if added.first() is some(span) { can_lash(frame, span) } else { is_ready(frame) }
+  claim if result is some(added) and added.first() is some(span) { can_lash(frame, span) }
+  claim (result is some(added) and added.is_empty()) == is_ready(frame)
+  claim if result is none {
+    every done: Frame { not is_answer_from(frame, allowed, done) }
   }
 
   var open = allowed.filter(span => frame.spare_for(span) is not none)
-  for span in remedies(frame, open) else return [] {
+  prove every done: Frame {
+    if is_answer_from(frame, allowed, done) { is_answer_from(frame, open, done) }
+  } by {
+    room_for_the_rest(frame, done)
+  }
+
+  to_try = remedies(frame, open) else return []
+  prove is_one_needed(frame, allowed, to_try)
+  for at, span in to_try {
+    invariant every done: Frame {
+      if is_answer_from(frame, allowed, done) {
+        is_answer_from(frame, open, done)
+          and every tried in to_try[..at] { not done.uses.has(tried) }
+      }
+    }
+
     // Once a span has been tried, no later branch needs it.
     open.retain(other => other != span)
     var next = copy frame
@@ -70,7 +120,8 @@ fn search(frame: Frame, allowed: [Span]) -> List<Span>? {
 // Open spans, one of which is in every answer. It's empty at a dead end, and none if the frame is
 // ready. The cheap tests come first.
 fn remedies(frame: Frame, open: [Span]) -> List<Span>? {
-  claim if result is none { is_ready(frame) }
+  claim (result is none) == is_ready(frame)
+  claim if result is some(spans) { is_one_needed(frame, open, spans) }
 
   (points, poles) = (frame.kite.points, frame.poles())
   spares = frame.spares_left().size
@@ -78,9 +129,15 @@ fn remedies(frame: Frame, open: [Span]) -> List<Span>? {
 
   // Each joint needs two poles that last, and a spare has only two ends.
   lacks = List.filled_by(points.size, joint => max(2 + to_lose - touching(poles, joint).size, 0))
+  prove every joint, lack in lacks { lack == lack_at(frame, joint) }
+  proof too_few_ends(frame, open, lacks)
   if lacks.sum() > 2 * spares { return [] }
   var choices = List<List<Span>>()
   for joint, lack in lacks {
+    invariant every spans in choices { is_one_needed(frame, open, spans) }
+    invariant choices.is_empty() or not is_ready(frame)
+
+    proof a_pole_must_end_here(frame, open, joint)
     if lack > 0 { choices.push(touching(open, joint)) }
   }
 
@@ -89,12 +146,15 @@ fn remedies(frame: Frame, open: [Span]) -> List<Span>? {
   // A spare stops at most one way of flexing.
   ways = flexes(points, poles)
   if not ways.is_empty() {
+    proof a_pole_must_resist(frame, open, none, poles, ways)
+    proof too_many_ways(frame, open, ways.size)
     return if ways.size + to_lose > spares { [] } else { resisting(points, ways, open) }
   }
 
   if to_lose == 0 { return none }
   for lost in poles {
     after_loss = flexes(points, without(poles, lost))
+    proof a_pole_must_resist(frame, open, lost, poles.filter(pole => pole != lost), after_loss)
     if not after_loss.is_empty() { return resisting(points, after_loss, open) }
   }
 
@@ -102,11 +162,15 @@ fn remedies(frame: Frame, open: [Span]) -> List<Span>? {
 }
 
 fn touching(spans: [Span], joint: Joint) -> List<Span> {
+  claim result == spans.filter(span => span.ends_at(joint))
+
   spans.filter(span => span.from == joint or span.to == joint)
 }
 
 // The spans that resist whichever of these flexes is hardest to stop.
 fn resisting(points: [Point], ways: [Flex], open: [Span]) -> List<Span> {
+  claim any flex in ways { result == strained(points, flex, open) }
+
   shortest(ways.map(flex => open.filter(span => flex.strains(points, span))))
 }
 
