@@ -20,6 +20,15 @@ spec fn can_finish(frame: Frame) -> Bool {
   any done: Frame { is_answer(frame, done) }
 }
 
+// Whether the kite could be finished with all of these braces but one.
+spec fn can_finish_without(frame: Frame, brace: Span) -> Bool {
+  any done: Frame {
+    identical(done.kite, frame.kite) and is_ready(done) and every span: Span {
+      if frame.uses.has(span) and span != brace { done.uses.has(span) }
+    }
+  }
+}
+
 spec fn is_answer_from(frame: Frame, allowed: [Span], done: Frame) -> Bool {
   is_answer(frame, done) and every span: Span {
     if done.uses.has(span) { frame.uses.has(span) or allowed.has(span) }
@@ -51,14 +60,27 @@ pub fn hint(frame: Frame) -> Hint {
     can_lash(frame, span) and any done: Frame { is_answer(frame, done) and done.uses.has(span) }
   }
 
-  claim if result is :remove(span) { frame.uses.has(span) }
+  claim if result is :remove(span) {
+    frame.uses.has(span) and any done: Frame {
+      identical(done.kite, frame.kite) and is_ready(done) and not done.uses.has(span)
+    }
+  }
+
+  // Where taking off one brace would be enough, it names such a brace.
+  claim if result is :remove(span) {
+    every brace: Span {
+      if can_finish_without(frame, brace) { can_finish_without(frame, span) }
+    }
+  }
 
   if finish(frame) is some(added) {
     return if added.first() is some(span) { :add(span) } else { :nothing_to_do }
   }
 
   braces = frame.braces()
-  for brace in braces {
+  for at, brace in braces {
+    invariant every tried in braces[..at] { not can_finish_without(frame, tried) }
+
     var fewer = copy frame
     _ = fewer.unlash(brace)
     if finish(fewer) is not none { return :remove(brace) }
