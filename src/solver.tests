@@ -46,12 +46,59 @@ fn every_frame(frame: Frame, open: [Span]) -> List<Frame> {
   frames
 }
 
-test "the search gives up only where trying every set of braces would" {
-  start = Frame.new(kites[each(0, 1, 2, 3, 4, 7, 8)])
-  frames = every_frame(start, start.options())
-  answers = frames.filter(frame => judge(frame) == :ready).map(frame => Set.of(frame.braces()))
+fn answers_among(frames: [Frame]) -> List<Set<Span>> {
+  frames.filter(frame => judge(frame) == :ready).map(frame => Set.of(frame.braces()))
+}
+
+fn check_search(frames: [Frame], answers: [Set<Span>]) {
+  expect not answers.is_empty()
   for frame in frames {
-    expect (finish(frame) is not none)
-      == answers.any(answer => answer.has_all(Set.of(frame.braces())))
+    braces = Set.of(frame.braces())
+    expect (finish(frame) is not none) == answers.any(answer => answer.has_all(braces))
+  }
+}
+
+test "the search gives up only where trying every set of braces would" {
+  set_time_limit(120s)
+  start = Frame.new(kites[each(0..kites.size - 1)])
+  frames = every_frame(start, start.options())
+  check_search(frames, answers_among(frames))
+}
+
+fn has_three_poles_at_each_joint(frame: Frame) -> Bool {
+  var counts = List.filled(frame.kite.points.size, 0)
+  for pole in frame.poles() {
+    counts[pole.from] += 1
+    counts[pole.to] += 1
+  }
+
+  counts.all(count => count >= 3)
+}
+
+// It has over 40,000 frames. All are searched from, but judging them all would take minutes, so
+// those that a storm could leave with a joint on one pole are taken not to be answers.
+test "the search gives up only at the last kite's dead ends" {
+  set_time_limit(300s)
+  start = Frame.new(kites[kites.size - 1])
+  frames = every_frame(start, start.options())
+  check_search(frames, answers_among(frames.filter(has_three_poles_at_each_joint)))
+}
+
+test "every hint on the smaller kites is a step toward an answer" {
+  set_time_limit(120s)
+  start = Frame.new(kites[each(0, 1, 2, 3, 4, 5, 7, 8)])
+  frames = every_frame(start, start.options())
+  answers = answers_among(frames)
+  for frame in frames {
+    braces = Set.of(frame.braces())
+    in_reach = answers.filter(answer => answer.has_all(braces))
+    match hint(frame) {
+      :nothing_to_do => expect answers.has(braces)
+      :add(brace) => expect not braces.has(brace) and in_reach.any(answer => answer.has(brace))
+      :remove(brace) => {
+        expect in_reach.is_empty()
+        expect braces.has(brace) and answers.any(answer => not answer.has(brace))
+      }
+    }
   }
 }
