@@ -143,8 +143,17 @@ pub fn flexes(points: [Point], poles: [Span], held: Span = Span { from: 0, to: 1
     steadying(points, poles, held, motion)
   }
 
+  spec motions = linear.values_of_each(found)
+  prove is_held_basis(points, poles, held, motions)
+  proof each_changes_the_shape(points, poles, held, motions)
+  prove every i, speeds in found {
+    if are_spread_out(points) { is_flex(points, poles, Flex { speeds }) }
+  } by {
+    prove motions[i] == linear.values_of(speeds)
+  }
+
   ways = found.map(speeds => checked(points, poles, Flex { speeds }))
-  prove motions_of(ways) == linear.values_of_each(found)
+  prove motions_of(ways) == motions
   prove is_held_basis(points, poles, held, motions_of(ways))
   ways
 }
@@ -173,7 +182,9 @@ pub fn clearest_flexes(points: [Point], poles: [Span]) -> List<Flex> {
 
 fn clutter(found: [Flex]) -> Int { found.sum(flex => flex.moving_joints().size) }
 
+// Neither test can fail on a kite. The second could on joints that are all in line.
 fn checked(points: [Point], poles: [Span], take flex: Flex) -> Flex {
+  proved require if are_spread_out(points) { is_flex(points, poles, flex) }
   claim is_flex(points, poles, result) and identical(result, old flex)
 
   if poles.any(pole => flex.strains(points, pole)) {

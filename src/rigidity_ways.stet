@@ -45,6 +45,18 @@ proof fn basis_gives_the_ways(points: [Point], poles: [Span], ways: [Flex]) {
   }
 }
 
+proof fn each_changes_the_shape(points: [Point], poles: [Span], held: Span, motions: [Unknowns]) {
+  require is_held_basis(points, poles, held, motions)
+  claim every motion in motions {
+    not (are_spread_out(points) and keeps_shape(points, motion))
+  } by {
+    prove motion.at(lead(motion)) != 0
+    if are_spread_out(points) and keeps_shape(points, motion) {
+      held_shape_is_still(points, held, motion)
+    }
+  }
+}
+
 // A mix that keeps the shape moves nothing, and each of its weights shows at one of the leads.
 proof fn none_is_repeated(points: [Point], poles: [Span], held: Span, motions: [Unknowns]) {
   require are_spread_out(points), is_held_basis(points, poles, held, motions)
