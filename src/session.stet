@@ -20,6 +20,24 @@ pub type Session {
   pub readonly is_over: Bool = false,
 }
 
+spec fn has_brace(game: Session, span: Span) -> Bool {
+  game.attempts.get(game.at) is some(attempt) and attempt.frame.uses.has(span)
+}
+
+// Whether undoing once would take the kite that's in play from `after` back to `before`.
+spec fn is_one_step(before: Session, after: Session) -> Bool {
+  before.at == after.at
+    and before.attempts.get(before.at) is some(was)
+    and after.attempts.get(after.at) is some(now)
+    and identical(now.earlier, was.earlier + [was.frame])
+}
+
+spec fn keeps_other_kites(before: Session, after: Session) -> Bool {
+  before.attempts.size == after.attempts.size and every at, attempt in before.attempts {
+    at == before.at or identical(after.attempts[at], attempt)
+  }
+}
+
 pub fn Session.new(has_color: Bool) -> Session {
   Session { attempts: kites.map(kite => Attempt { frame: Frame.new(kite) }), has_color }
 }
@@ -29,6 +47,8 @@ pub fn Session.welcome(self) -> Text {
 }
 
 pub fn Session.respond(edit self, line: Str) -> Text {
+  claim keeps_other_kites(old self, self)
+
   typed = Command.parse(line)
     else return "I didn't follow that. Type two letters, such as AC, to lash a brace, or type help."
 
@@ -63,6 +83,11 @@ fn Session.raised_count(self) -> Int { @attempts.count(attempt => judge(attempt.
 
 // If one of the spans is refused, none of them is lashed.
 fn Session.lash(edit self, spans: [Span]) -> Text {
+  claim identical(@attempts, old @attempts)
+    or (is_one_step(old self, self) and every span: Span {
+      has_brace(self, span) == (has_brace(old self, span) or spans.has(span))
+    })
+
   var frame = copy @frame()
   for span in spans {
     frame.lash(span) catch refusal {
@@ -74,6 +99,11 @@ fn Session.lash(edit self, spans: [Span]) -> Text {
 }
 
 fn Session.remove(edit self, spans: [Span]) -> Text {
+  claim identical(@attempts, old @attempts)
+    or (is_one_step(old self, self) and every span: Span {
+      has_brace(self, span) == (has_brace(old self, span) and not spans.has(span))
+    })
+
   var frame = copy @frame()
   for span in spans {
     if frame.kite.fixed.has(span) { return refused("{span.name()} is a fixed pole.", spans) }
@@ -94,6 +124,12 @@ fn Session.change_to(edit self, take frame: Frame) -> Text {
 }
 
 fn Session.undo(edit self) -> Text {
+  claim if (old @attempts)[old @at].earlier.is_empty() {
+    identical(self, old self)
+  } else {
+    is_one_step(self, old self)
+  }
+
   edit attempt = @attempts[@at]
   attempt.frame = attempt.earlier.pop() else return "There's nothing to undo on this kite."
   @show(Focus {})

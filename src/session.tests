@@ -185,3 +185,52 @@ test "every reply fits a terminal of 80 columns" (start: Place, moves: List<Move
     expect not reply.is_blank() and reply.lines().all(row => row.char_count() <= 80)
   }
 }
+
+type Step = lash(List<Choice>) | remove(List<Choice>) | undo | reset | visit(Bool) | snap(Choice)
+
+// The braces that a reply shows on its line of spares.
+fn braces_shown(reply: Str) -> Set<Span> {
+  Set.of(all_spans(12).filter(span => reply.contains(" on {span.name()}]")))
+}
+
+// Any of an answer's braces fit together, so the model needs no rules about spares or paint.
+test "play on two kites agrees with a history of each one's braces" (steps: List<Step>) {
+  var game = Session.new(false), at = 3
+  var histories = List<List<Set<Span>>>.filled(kites.size, [Set()])
+  _ = game.respond("kite {at + 1}")
+  for step in steps {
+    choices = spans(answers[at])
+    before = copy histories[at].last() else panic("a history starts with the bare kite")
+    var after = copy before
+    match step {
+      :lash(numbers) => {
+        named = numbers.first_items(2).map(n => choices[n % choices.size])
+        _ = game.respond("lash {screen.names(named)}")
+        more = before.union(Set.of(named))
+        if more.size == before.size + named.size { after = more }
+      }
+      :remove(numbers) => {
+        named = numbers.first_items(2).map(n => choices[n % choices.size])
+        _ = game.respond("remove {screen.names(named)}")
+        fewer = before.difference(Set.of(named))
+        if fewer.size == before.size - named.size { after = fewer }
+      }
+      :undo => {
+        _ = game.respond("undo")
+        if histories[at].size > 1 { _ = histories[at].pop() }
+      }
+      :reset => {
+        _ = game.respond("reset")
+        after = Set()
+      }
+      :visit(is_storm) => {
+        at = if is_storm { 7 } else { 3 }
+        _ = game.respond("kite {at + 1}")
+      }
+      :snap(n) => _ = game.respond("snap {choices[n % choices.size].name()}")
+    }
+
+    if after != before { histories[at].push(after) }
+    expect braces_shown(game.respond("look")) == histories[at].last()
+  }
+}
