@@ -51,8 +51,18 @@ expect reply_to("AC;next;kites")
 test "a stiff storm kite isn't raised while it has a weak pole" {
   reply = reply_to("kite 8;BF DF")
   expect reply.contains("The frame is stiff, but it can't afford to lose any of its poles.")
-  expect reply_to("kite 8;BF CE BE").contains("it can't afford to lose: ")
+  expect reply_to("kite 8;BF CE BE").contains("it can't afford to lose: BE.\n")
   expect reply.contains("Without AB (×) it can shift") and not reply.contains(raised)
+}
+
+test "the poles that a storm kite is said to need are those that it flexes without" {
+  var game = Session.new(false)
+  _ = game.respond("kite 11")
+  verdict = game.respond("BI AD FH GI AB").replace("\n", " ")
+  listed = verdict.cut_text("can't afford to lose: ").1 else panic("no list of poles")
+  weak = spans(listed.cut('.').0)
+  expect weak
+    == game.frame().poles().filter(pole => game.respond("snap {pole.name()}").contains("can shift"))
 }
 
 test "undo takes back one line at a time, on this kite alone" {
