@@ -32,21 +32,47 @@ be stiff almost anywhere else. The third kite has an example.
 
 ## How sure it is
 
-**Proved**
-- If a frame is judged stiff, every small motion that no pole resists leaves its shape unchanged.
-- A calm kite is judged ready just when it's stiff, and a storm kite just when it's also stiff
-  without each one of its poles. The half that says "not ready" rests on the check below.
+The proofs cover any kite and any position, and not just the twelve kites here. They're about the
+answers that the program works out, and stop before those are put into words and pictures. They don't
+show that an answer always comes: that the game never crashes or hangs is only tested.
+
+**Proved of stiffness**
+- A calm kite is judged ready just when it's stiff: every small motion that no pole resists leaves
+  its shape unchanged. A storm kite is ready just when it's also stiff without each one of its poles.
+- The poles that a storm kite "can't afford to lose" are exactly those that it would flex without.
+- Each flex changes the frame's shape, and no pole resists it.
+- When a frame "can shift in N ways", none of them is a repeat or a mix of the others, and every
+  motion that the poles allow changes the shape just as some mix of them does.
+
+**Proved of braces**
 - Each brace has a spare of its own that is long enough, and no brace doubles another pole.
 - No brace touches the paint.
-- A brace is refused only if its span doesn't exist, has a pole, fails the paint test or is too long
-  for every spare that's left. That the paint test refuses no clear span is only tested.
+- A brace is refused just when its span doesn't exist, has a pole, touches the paint or is too long
+  for every spare that's left, and the reason that's given is true.
+- A brace takes the shortest unused spare that reaches. The same braces leave the same spares,
+  whatever the order of play, and no other sharing of the bundle would fit a brace that's refused.
+- Taking a brace off removes just that one. The others stay on, though they may change spares.
+- A line that lashes or removes braces either changes none, or does all that it names as one step.
+  Undo goes back exactly one step, and no line changes another kite.
 
-**Checked on every call.** Before a flex is used or shown, exact arithmetic confirms that it changes
-the frame's shape and that no pole resists it. If that ever failed, the program would stop.
+**Proved of hints**
+- A hint says that nothing more is needed just when the kite is ready.
+- A brace that it suggests is accepted, and the kite can then be finished with none coming off.
+- It asks for a brace to come off just when the kite can't be finished with them all. It names a
+  brace that some answer does without, and if taking off a single one would be enough, it's such a
+  one.
+
+**Checked as it runs.** If one of these failed, the program would stop.
+- Dividing an equation by its common factor leaves no remainder.
+- Each flex is confirmed before it's used. This check is also proved to pass.
+- A kite's bundle is in order, its fixed poles end at its points, and its first three points aren't
+  in line. The proofs rely on this, and it's checked whenever a kite is made.
 
 **Only tested**
-- Every kite can be braced from its bundle, and its fixed poles are clear of the paint.
-- Hints lead to an answer, and ask for a brace to come off only at a dead end.
-- Taking a brace off, and undoing.
-- Reading commands, and putting verdicts and flexes into words and pictures. The picture is rounded
-  to characters, so its arrows are approximate. The numbers from `exact` aren't.
+- Each of the twelve kites can be braced from its bundle, and its fixed poles are clear of the paint.
+- Reading a command, and carrying out the right one. That a line whose spans are all allowed does take
+  effect, and `reset`, are compared with a simple model.
+- That a hint comes at all. The search is run from every position of all twelve kites, and compared
+  with trying every set of braces. The whole hint is, too, on eight of them.
+- Putting verdicts, flexes, hints and lists into words and pictures. The picture is rounded to
+  characters, so its arrows are approximate. The numbers from `exact` aren't.
