@@ -213,10 +213,11 @@ pub fn Frame.unlash(edit self, span: Span) -> Bool {
 pub proof fn order_of_play_is_ignored(a: Frame, b: Frame) {
   require identical(a.kite, b.kite), every span: Span { a.uses.has(span) == b.uses.has(span) }
   claim every spare, use in a.uses { (use is none) == (b.uses[spare] is none) } by {
+    // Neither uses more spares than the other from this one on, or from the next one on.
     uses_fewest_from(a, b.uses, spare)
     uses_fewest_from(b, a.uses, spare)
     uses_fewest_from(a, b.uses, spare + 1)
-    uses_fewest_from(b, a.uses, spare + 1)
+    uses_fewest_from(b, a.uses, spare + 1)  // So both use this one, or neither does.
   }
 }
 

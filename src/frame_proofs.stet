@@ -13,8 +13,6 @@ spec fn used_from(uses: [Span?], first: Int) -> Int {
 proof fn longer_spares_reach(kite: Kite, shorter: Int, longer: Int, span: Span) {
   require 0 <= shorter <= longer < kite.bundle.size
   claim if reaches(kite, kite.bundle[shorter], span) { reaches(kite, kite.bundle[longer], span) }
-
-  prove kite.bundle[shorter] <= kite.bundle[longer]
 }
 
 // Wherever "long" is taken to begin, no sharing uses fewer long spares than a frame does.
@@ -62,11 +60,7 @@ proof fn enough_spares_are_left(frame: Frame, fuller: Frame) {
 
   ours = frame.uses.filter(use => use is not none)
   in_both = fuller.uses.filter(use => use is not none and frame.uses.has(use))
-  prove every use in ours { in_both.has(use) } by {
-    if use is some(span) { prove frame.uses.has(span) and fuller.uses.has(span) }
-  }
+  prove every use in ours { in_both.has(use) }
 
   pigeonhole(ours, use => use, in_both)
-  prove in_both.size + fuller.uses.filter(use => not frame.uses.has(use)).size <= fuller.uses.size
-  prove ours.size + frame.uses.count(use => use is none) == frame.uses.size
 }

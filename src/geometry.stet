@@ -36,10 +36,6 @@ pub fn all_spans(joint_count: Size) -> List<Span> {
 
   var spans = List<Span>()
   for from in 0..joint_count {
-    invariant every span: Span {
-      spans.has(span) == (span.to < joint_count and span.from < from)
-    }
-
     for to in from + 1..joint_count {
       invariant every span: Span {
         spans.has(span)

@@ -50,8 +50,6 @@ proof fn touches_at(disc: Disc, a: Point, b: Point, part: Size, whole: Size) {
   gap = squared_gap(disc.center.x - a.x, disc.center.y - a.y, b.x - a.x, b.y - a.y, part, whole)
   is_covered = gap <= whole * whole * disc.radius * disc.radius
   claim if is_covered { touches(disc, a, b) }
-
-  prove is_covered == covers(disc, a, b, part, whole)
 }
 
 // In these lemmas the pole runs from (0, 0) to (dx, dy), and the disc's center is (cx, cy).
@@ -87,8 +85,5 @@ proof fn foot_is_covered(cx: Int, cy: Int, dx: Int, dy: Int, radius: Int) {
   gap = squared_gap(cx, cy, dx, dy, cx * dx + cy * dy, length)
   claim if across * across <= radius * radius * length { gap <= length * length * radius * radius }
 
-  prove gap == across * across * length
-  if across * across <= radius * radius * length {
-    mul_monotonic(across * across, radius * radius * length, length)
-  }
+  prove gap == across * across * length  // At the foot, all of the gap is across the pole.
 }

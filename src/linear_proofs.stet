@@ -60,11 +60,6 @@ proof fn lead_alike(longer: Unknowns, x: Unknowns, last: Int) {
   require is_proportional(longer, x, last), x.values.size == last, x.at(lead(x)) != 0
   claim every i in 0..last { (longer.at(i) == 0) == (x.at(i) == 0) }
   claim lead(longer) == lead(x) and 0 <= lead(x) < last
-
-  prove every i in 0..last { (longer.at(i) == 0) == (x.at(i) == 0) }
-  prove longer.at(lead(x)) != 0
-  prove longer.at(lead(longer)) != 0 and lead(longer) <= lead(x)
-  prove x.at(lead(longer)) != 0
 }
 
 spec fn is_extension(longer: Unknowns, x: Unknowns, pivot: [Integer], last: Int) -> Bool {
@@ -98,8 +93,6 @@ proof fn leads_alike(rows: [List<Integer>], shorter: [Unknowns], found: [Unknown
 
   claim every j, x in shorter {
     every i in 0..last { (found[j].at(i) == 0) == (x.at(i) == 0) }
-  } by {
-    lead_alike(found[j], x, last)
   }
 
   claim every i, x in shorter { solves(rows, found[i], last) } by {
@@ -132,11 +125,9 @@ proof fn basis_with_pivot(
   claim is_basis(rows, found, last + 1)
 
   leads_alike(rest, shorter, found, last)
-  prove have_own_leads(found)
   prove every x: Unknowns {
     if solves(rows, x, last + 1) and is_zero_at_leads(found, x) { is_all_zero(x, last + 1) }
   } by {
-    prove is_zero_at_leads(shorter, x)
     zero_fits(pivot, x, last)
   }
 }

@@ -144,7 +144,6 @@ pub fn flexes(points: [Point], poles: [Span], held: Span = Span { from: 0, to: 1
   }
 
   spec motions = linear.values_of_each(found)
-  prove is_held_basis(points, poles, held, motions)
   proof each_changes_the_shape(points, poles, held, motions)
   prove every i, speeds in found {
     if are_spread_out(points) { is_flex(points, poles, Flex { speeds }) }
@@ -154,7 +153,6 @@ pub fn flexes(points: [Point], poles: [Span], held: Span = Span { from: 0, to: 1
 
   ways = found.map(speeds => checked(points, poles, Flex { speeds }))
   prove motions_of(ways) == motions
-  prove is_held_basis(points, poles, held, motions_of(ways))
   ways
 }
 
@@ -168,8 +166,6 @@ pub fn clearest_flexes(points: [Point], poles: [Span]) -> List<Flex> {
 
   var best = flexes(points, poles)
   for held in poles {
-    invariant is_basis_for_some_hold(points, poles, motions_of(best))
-
     found = flexes(points, poles, held)
     if clutter(found) < clutter(best) { best = found }
   }

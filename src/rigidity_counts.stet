@@ -15,11 +15,9 @@ pub proof fn two_poles_at_each_joint(points: [Point], poles: [Span], joint: Int)
     }
 
     motion = moving_one(points, joint, x, y)
-    prove every pole in poles { stretch(points, pole, motion) == 0 } by {
-      prove if pole.ends_at(joint) { here.has(pole) and here.first() == pole }
-    }
+    prove every pole in poles { stretch(points, pole, motion) == 0 }
 
-    prove keeps_shape(points, motion)
+    prove keeps_shape(points, motion)  // The frame is stiff, so the joint can't have moved.
     pinned_by_three(points, motion, 0, 1, 2, joint)
   }
 }
@@ -83,7 +81,6 @@ proof fn stopping_in_turn(
 
   if added.first() is some(pole) {
     more = poles + [pole]
-    prove more + added[1..] == poles + added
     if motions.find_where(motion => stretch(points, pole, motion) != 0) is some(at) {
       rest = motions.without(at).map(motion => relieved(points, pole, motion, motions[at]))
       relieving_all(points, poles, held, motions, marks, pole, at)
@@ -92,7 +89,6 @@ proof fn stopping_in_turn(
       stopping_in_turn(points, more, held, motions, marks, added[1..])
     }
   } else if motions.first() is some(motion) {
-    prove is_unresisted(points, poles + added, motion) and motion.at(marks[0]) != 0
     held_shape_is_still(points, held, motion)
   }
 }

@@ -50,7 +50,6 @@ proof fn each_changes_the_shape(points: [Point], poles: [Span], held: Span, moti
   claim every motion in motions {
     not (are_spread_out(points) and keeps_shape(points, motion))
   } by {
-    prove motion.at(lead(motion)) != 0
     if are_spread_out(points) and keeps_shape(points, motion) {
       held_shape_is_still(points, held, motion)
     }
@@ -95,7 +94,6 @@ proof fn none_is_left_out(
   mixing_motions(points, held, motions, weights.tops)
   combining(points, held, weights.bottom, steady, -1, mixed)
   prove every pole in poles { stretch(points, pole, difference) == 0 } by {
-    prove stretch(points, pole, steady) == 0
     mix_is_unresisted(points, pole, motions, weights.tops)
   }
 
@@ -103,17 +101,13 @@ proof fn none_is_left_out(
     mix_at_lead(points, motions, weights.tops, i, lead(motions[i]))
   }
 
-  prove is_allowed(points, poles, held, difference) and is_zero_at_leads(motions, difference)
   prove is_all_zero(difference, 2 * points.size)
   answer = Fractions { ..weights, bottom: weights.bottom * scale(points, held) }
-  prove scale(points, held) > 0
-  prove answer.bottom != 0
   prove every span: Span {
     answer.bottom * stretch(points, span, motion)
       == mixed_stretch(points, span, motions, answer.tops)
   } by {
     steadied_stretch(points, held, motion, span)
-    prove stretch(points, span, difference) == 0
   }
 }
 
@@ -216,8 +210,6 @@ proof fn held_shape_is_still(points: [Point], held: Span, motion: Unknowns) {
 
   (a, b) = (points[held.from], points[held.to])
   (dx, dy) = (b.x - a.x, b.y - a.y)
-  prove stretch(points, held, motion) == 0
-  prove dx * dx + dy * dy > 0
   square_to_both(dx, dy, -dy, dx, motion.at(2 * held.to), motion.at(2 * held.to + 1))
   one_is_off_line(a, b, points[0], points[1], points[2])
   third = if not are_in_line(a, b, points[0]) {
@@ -248,18 +240,14 @@ proof fn pinned_by_three(points: [Point], motion: Unknowns, i: Int, j: Int, k: I
   require not are_in_line(points[i], points[j], points[k])
   claim is_still(motion, joint)
 
-  (a, b, c) = (points[i], points[j], points[k])
   circling(points, motion, i, joint)
   circling(points, motion, j, joint)
   circling(points, motion, k, joint)
-  square_to_both(
-    b.x - a.x,
-    b.y - a.y,
-    c.x - a.x,
-    c.y - a.y,
-    motion.at(2 * joint),
-    motion.at(2 * joint + 1),
-  )
+
+  // Its velocity is then at right angles to two of the triangle's sides.
+  (a, b, c) = (points[i], points[j], points[k])
+  (x, y) = (motion.at(2 * joint), motion.at(2 * joint + 1))
+  square_to_both(b.x - a.x, b.y - a.y, c.x - a.x, c.y - a.y, x, y)
 }
 
 proof fn circling(points: [Point], motion: Unknowns, center: Joint, joint: Joint) {
@@ -282,9 +270,6 @@ proof fn circling(points: [Point], motion: Unknowns, center: Joint, joint: Joint
 proof fn square_to_both(px: Int, py: Int, qx: Int, qy: Int, x: Int, y: Int) {
   require px * qy != py * qx, px * x + py * y == 0, qx * x + qy * y == 0
   claim x == 0 and y == 0
-
-  prove (px * qy - py * qx) * x == qy * (px * x + py * y) - py * (qx * x + qy * y)
-  prove (px * qy - py * qx) * y == px * (qx * x + qy * y) - qx * (px * x + py * y)
 }
 
 proof fn one_is_off_line(a: Point, b: Point, p: Point, q: Point, r: Point) {
@@ -302,15 +287,8 @@ proof fn reordering(points: [Point], poles: [Span], ways: [Flex], reordered: [Fl
 
   (before, after) = (motions_of(ways), motions_of(reordered))
   permutation_map(reordered, ways, flex => flex.motion())
-  permutation_has_same_items(after, before)
-  permutation_all_pairs(after, before, (x, y) => x.at(lead(y)) == 0 and y.at(lead(x)) == 0)
-  prove have_own_leads(before)
   prove have_own_leads(after)
   prove every motion: Unknowns {
     is_zero_at_leads(after, motion) == is_zero_at_leads(before, motion)
-  }
-
-  prove every held: Span {
-    if is_held_basis(points, poles, held, before) { is_held_basis(points, poles, held, after) }
   }
 }

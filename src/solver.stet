@@ -2,7 +2,6 @@
 // and tries each brace that would help with that, since every answer must have one of them.
 import ./frame { Frame, can_lash, extra_braces, is_part_of, poles_of, room_for_the_rest }
 import ./geometry { Joint, Point, Span }
-import ./linear { Unknowns }
 import ./rigidity {
   Flex, Poles, flexes, is_flex, is_stiff, is_unresisted, lacks_poles, stretch,
   two_poles_at_each_joint,
@@ -151,13 +150,11 @@ fn remedies(frame: Frame, open: [Span]) -> List<Span>? {
 
   // Each joint needs two poles that last, and a spare has only two ends.
   lacks = List.filled_by(points.size, joint => max(2 + to_lose - touching(poles, joint).size, 0))
-  prove every joint, lack in lacks { lack == lack_at(frame, joint) }
   proof too_few_ends(frame, open, lacks)
   if lacks.sum() > 2 * spares { return [] }
   var choices = List<List<Span>>()
   for joint, lack in lacks {
     invariant every spans in choices { is_one_needed(frame, open, spans) }
-    invariant choices.is_empty() or not is_ready(frame)
 
     proof a_pole_must_end_here(frame, open, joint)
     if lack > 0 { choices.push(touching(open, joint)) }

@@ -20,10 +20,6 @@ spec fn strained(points: [Point], flex: Flex, spans: [Span]) -> [Span] {
 proof fn more_poles_are_as_stiff(points: [Point], poles: [Span], more: [Span]) {
   require is_stiff(points, poles), every pole in poles { more.has(pole) }
   claim is_stiff(points, more)
-
-  prove every motion: Unknowns {
-    if is_unresisted(points, more, motion) { is_unresisted(points, poles, motion) }
-  }
 }
 
 // The frame's poles and an answer's extra braces are stiff together, and in a storm without `lost`.
@@ -34,10 +30,6 @@ proof fn answer_is_stiff(frame: Frame, done: Frame, lost: Span?, standing: [Span
   claim is_stiff(frame.kite.points, standing)
 
   all = poles_of(done)
-  prove every pole in all { pole == lost or standing.has(pole) } by {
-    prove all.has(pole)
-    prove poles_of(frame).has(pole) or extra_braces(frame, done).has(pole)
-  }
 
   if lost is some(gone) and all.has(gone) {
     more_poles_are_as_stiff(frame.kite.points, all.filter(pole => pole != gone), standing)
@@ -84,8 +76,6 @@ proof fn a_pole_must_end_here(frame: Frame, open: [Span], joint: Int) {
         prove extra_braces(frame, done).has(span) and here.has(span)
       }
     }
-
-    prove not is_answer_from(frame, open, frame)
   }
 }
 
@@ -94,17 +84,7 @@ proof fn each_span_has_two_ends(spans: [Span], joint_count: Int) {
   claim range_list(0, joint_count).sum(joint => count_at(spans, joint))
     == spans.count(span => span.from < joint_count) + spans.count(span => span.to < joint_count)
 
-  if joint_count > 0 {
-    each_span_has_two_ends(spans, joint_count - 1)
-    ends_up_to(spans, joint_count - 1)
-  }
-}
-
-proof fn ends_up_to(spans: [Span], joint: Int) {
-  claim spans.count(span => span.from < joint + 1) + spans.count(span => span.to < joint + 1)
-    == spans.count(span => span.from < joint)
-      + spans.count(span => span.to < joint)
-      + count_at(spans, joint)
+  if joint_count > 0 { each_span_has_two_ends(spans, joint_count - 1) }
 }
 
 proof fn too_few_ends(frame: Frame, open: [Span], lacks: [Int]) {
@@ -115,7 +95,6 @@ proof fn too_few_ends(frame: Frame, open: [Span], lacks: [Int]) {
   }
 
   joints = range_list(0, lacks.size)
-  prove lacks == joints.map(joint => lack_at(frame, joint))
   prove every done: Frame {
     if is_answer(frame, done) { lacks.sum() <= 2 * unused_spares(frame) }
   } by {
@@ -129,7 +108,7 @@ proof fn too_few_ends(frame: Frame, open: [Span], lacks: [Int]) {
     each_span_has_two_ends(extra, lacks.size)
   }
 
-  prove is_ready(frame) == is_answer(frame, frame)
+  prove is_ready(frame) == is_answer(frame, frame)  // A frame that's ready is its own answer.
 }
 
 // In a storm, the extra braces have to stop every way even when one of them is lost.
@@ -143,11 +122,9 @@ proof fn too_many_ways(frame: Frame, open: [Span], way_count: Int) {
     extra = Poles { spans: extra_braces(frame, done) }
     room_for_the_rest(frame, done)
     answer_is_stiff(frame, done, none, poles_of(frame) + extra.spans)
-    prove extra.spans.size >= way_count
     if frame.kite.weather is :storm {
       others = Poles { spans: extra.spans[1..] }
       answer_is_stiff(frame, done, extra.spans[0], poles_of(frame) + others.spans)
-      prove others.spans.size >= way_count
     }
   }
 }
