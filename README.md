@@ -50,7 +50,8 @@ show that an answer always comes: that the game never crashes or hangs is only t
 - A brace is refused just when its span doesn't exist, has a pole, touches the paint or is too long
   for every spare that's left, and the reason that's given is true.
 - A brace takes the shortest unused spare that reaches. The same braces leave the same spares,
-  whatever the order of play, and no other sharing of the bundle would fit a brace that's refused.
+  whatever the order of play. If a brace is refused for want of a spare, no other way of sharing out
+  the bundle would have fitted it.
 - Taking a brace off removes just that one. The others stay on, though they may change spares.
 - A line that lashes or removes braces either changes none, or does all that it names as one step.
   Undo goes back exactly one step, and no line changes another kite.

@@ -36,7 +36,7 @@ pub spec fn is_flex(points: [Point], poles: [Span], flex: Flex) -> Bool {
   is_unresisted(points, poles, flex.motion()) and not keeps_shape(points, flex.motion())
 }
 
-// A Kite's points always are: each has a letter, and the first three make a triangle.
+// Each point has a letter, and the first three make a triangle. That's true of every Kite.
 pub spec fn are_spread_out(points: [Point]) -> Bool {
   3 <= points.size <= 26 and not are_in_line(points[0], points[1], points[2])
 }
