@@ -106,6 +106,11 @@ test "a calm kite can shift in as many ways as it lacks braces, and flex shows e
 
 expect reply_to("kite 8;BF DF;flex").contains("Without AD (×) it can shift in one way:")
 
+test "after a snap, flex goes on to the next pole that the kite can't lose" {
+  expect reply_to("kite 8;BF DF;snap BC;flex").contains("Without CD (×) it can shift")
+  expect reply_to("kite 8;BF CE BE;snap AB;flex").contains("Without BE (×) it can shift")
+}
+
 test "snap only imagines the loss" {
   expect reply_to("AC;snap AC").contains("Without AC (×) it can shift in one way:")
   expect reply_to("kite 8;BE DF CE;snap AD").contains("Without AD (×) it would still be stiff.")
