@@ -184,20 +184,63 @@ type Place = Int where 0 <= it < 12
 type Choice = Int where 0 <= it < 66
 type Move = say(Word) | lash(Choice) | remove(Choice) | snap(Choice)
 
+fn Session.play(edit self, move: Move) -> Text {
+  choices = all_spans(@frame().kite.points.size)
+  line = match move {
+    :say(word) => "{word.text}"
+    :lash(n) => choices[n % choices.size].name()
+    :remove(n) => "remove {choices[n % choices.size].name()}"
+    :snap(n) => "snap {choices[n % choices.size].name()}"
+  }
+
+  @respond(line)
+}
+
 test "every reply fits a terminal of 80 columns" (start: Place, moves: List<Move>) {
   var game = Session.new(false)
   _ = game.respond("kite {start + 1}")
   for move in moves {
-    choices = all_spans(game.frame().kite.points.size)
-    line = match move {
-      :say(word) => "{word.text}"
-      :lash(n) => choices[n % choices.size].name()
-      :remove(n) => "remove {choices[n % choices.size].name()}"
-      :snap(n) => "snap {choices[n % choices.size].name()}"
+    reply = game.play(move)
+    expect not reply.is_blank() and reply.lines().all(row => row.char_count() <= 80)
+  }
+}
+
+// Random moves seldom make a frame stiff, so these give them a start.
+table Opening | kite: Int | braces: Str {
+  loose_calm  | 4         | "CD"
+  ready_calm  | 2         | "AC AD"
+  loose_storm | 8         | "BF"
+  all_weak    | 8         | "BF DF"
+  one_weak    | 8         | "BF CE BE"
+  ready_storm | 8         | "BE DF CE"
+}
+
+fn game_after(opening: Opening, moves: [Move]) -> Session {
+  var game = Session.new(false)
+  _ = game.respond("kite {opening.kite}")
+  _ = game.respond(opening.braces)
+  for move in moves { _ = game.play(move) }
+  game
+}
+
+// The pole that a reply imagines lost.
+fn pole_left_out(reply: Str) -> Span? { Span.parse((try reply.cut_text("Without ").1)[..2]) }
+
+test "whatever came before, flex goes around every weak pole or every way" (moves: List<Move>) {
+  var game = game_after(each(Opening.all), moves)
+  if judge(game.frame()) is :fragile(weak) {
+    var shown = List<Span?>()
+    for _ in weak { shown.push(pole_left_out(game.respond("flex"))) }
+    expect weak.all(pole => shown.has(pole))
+  } else {
+    count = Scene.of(game.frame(), game.focus).ways.size
+    var shown = Set<Text>()
+    for _ in 0..count {
+      expect game.respond("flex").contains("can shift")
+      _ = shown.add(game.respond("exact"))
     }
 
-    reply = game.respond(line)
-    expect not reply.is_blank() and reply.lines().all(row => row.char_count() <= 80)
+    expect shown.size == count
   }
 }
 
