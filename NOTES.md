@@ -26,6 +26,9 @@
 - A line that names several spans is carried out whole or not at all, and is one step to undo.
 - The "ways" that a frame can shift are independent ones, and any mix of them is a flex too. They're
   shown with one part of the frame held still.
+- After `snap`, `flex` goes around the ways to shift without that pole. But on a stiff storm kite that
+  isn't ready, it goes on to the next pole that the kite can't lose, or to the first if the snapped
+  pole isn't one of them.
 - Any kite can be played at any time, and keeps its braces while you visit another. It counts as
   raised for as long as it's ready. Nothing is saved between runs.
 - An empty line draws the kite again, and the end of the input ends the game.

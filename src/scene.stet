@@ -47,6 +47,13 @@ pub fn Scene.flex(self) -> read Flex? {
   if @ways.is_empty() { none } else { @ways[@turn % @ways.size] }
 }
 
+// What to show after this: a fragile frame's next weak pole, or else the next way to flex.
+pub fn Scene.next_focus(self) -> Focus {
+  :fragile(weak) = @verdict else return Focus { snapped: @lost, turn: @turn + 1 }
+  shown = weak.find_where(pole => pole == @lost) else return Focus {}
+  Focus { turn: shown + 1 }
+}
+
 fn weak_pole(verdict: Verdict, turn: Size) -> Span? {
   if verdict is :fragile(weak) { weak[turn % weak.size] } else { none }
 }

@@ -58,7 +58,7 @@ pub fn Session.respond(edit self, line: Str) -> Text {
     :undo => @undo()
     :reset => @change_to(Frame.new(kites[@at]))
     :spans => screen.span_list(@frame())
-    :flex => @show(Focus { ..@focus, turn: @focus.turn + 1 })
+    :flex => @show(@scene().next_focus())
     :snap(pole) if @frame().poles().has(pole) => @show(Focus { snapped: pole })
     :snap(span) => "There's no pole on {span.name()}."
     :exact => @exact()
@@ -78,6 +78,8 @@ pub fn Session.respond(edit self, line: Str) -> Text {
 }
 
 fn Session.frame(self) -> read Frame { @attempts[@at].frame }
+
+fn Session.scene(self) -> Scene { Scene.of(@frame(), @focus) }
 
 fn Session.raised_count(self) -> Int { @attempts.count(attempt => judge(attempt.frame) is :ready) }
 
@@ -151,13 +153,13 @@ fn Session.show(edit self, focus: Focus) -> Text {
 }
 
 fn Session.exact(self) -> Text {
-  scene = Scene.of(@frame(), @focus)
+  scene = @scene()
   flex = scene.flex() else return "There's no flex to measure."
   screen.exact_table(@frame().kite, flex)
 }
 
 fn Session.view(self) -> Text {
-  scene = Scene.of(@frame(), @focus)
+  scene = @scene()
   text = screen.view(@frame(), scene, @has_color)
   if scene.verdict is :ready { "{text}\n{@what_next()}" } else { text }
 }

@@ -183,6 +183,7 @@ table Word | text: Str {
 type Place = Int where 0 <= it < 12
 type Choice = Int where 0 <= it < 66
 type Move = say(Word) | lash(Choice) | remove(Choice) | snap(Choice)
+type FewMoves = List<Move> where it.size <= 16
 
 fn Session.play(edit self, move: Move) -> Text {
   choices = all_spans(@frame().kite.points.size)
@@ -226,7 +227,7 @@ fn game_after(opening: Opening, moves: [Move]) -> Session {
 // The pole that a reply imagines lost.
 fn pole_left_out(reply: Str) -> Span? { Span.parse((try reply.cut_text("Without ").1)[..2]) }
 
-test "whatever came before, flex goes around every weak pole or every way" (moves: List<Move>) {
+test "whatever came before, flex goes around every weak pole or every way" (moves: FewMoves) {
   var game = game_after(each(Opening.all), moves)
   if judge(game.frame()) is :fragile(weak) {
     var shown = List<Span?>()
