@@ -42,6 +42,14 @@ test "a line is carried out whole, or not at all" {
   expect reply_to("kite 2;AC;remove AC AD;look") == reply_to("kite 2;AC;look")
 }
 
+test "a line that gets in its own way says so" {
+  expect reply_to(each("AC CA", "AC;remove AC AC")) == "AC is named twice. Nothing was changed."
+  expect reply_to("AC BD")
+    == "There's no spare left for BD. That's after lashing AC. Nothing was changed."
+  expect reply_to("kite 5;BG AF")
+    .contains("the longest spare left is 105. That's after lashing BG.")
+}
+
 expect reply_to("AC;remove AC;look") == reply_to("look")
 expect reply_to("kite 2;AC;next;kite 2").contains("Spares: [125 on AC] 125\n")
 
