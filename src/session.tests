@@ -253,6 +253,33 @@ test "whatever came before, flex goes around every weak pole or every way" (move
   }
 }
 
+type Several = List<Choice> where 2 <= it.size <= 5
+
+fn Session.would_say(self, line: Str) -> Text {
+  var game = copy self
+  game.respond(line)
+}
+
+// A span on its own is judged against the kite as the player sees it.
+test "the reason for refusing a line is true of the kite" (is_removal: Bool, numbers: Several) {
+  var game = game_after(each(Opening.all), [])
+  verb = if is_removal { "remove" } else { "lash" }
+  choices = game.frame().braces() + game.frame().options() + spans("AB CF AZ")
+  named = numbers.map(n => choices[n % choices.size].name())
+  rows = game.respond("{verb} {named.join(" ")}").lines()
+  expect rows.all(row => row.char_count() <= 80)
+
+  reply = rows.join(" ")
+  reason = reply.strip_suffix(" Nothing was changed.") else return
+  if reason.strip_suffix(" is named twice.") is some(repeated) {
+    expect named.count(name => name == repeated) > 1
+  } else {
+    (stated, supposed) = reason.cut_text(" That's after lashing ")
+    if supposed is some(braces) { _ = game.respond(braces.trim_suffix(".")) }
+    expect named.any(name => game.would_say("{verb} {name}") == stated)
+  }
+}
+
 type Step = lash(List<Choice>) | remove(List<Choice>) | undo | reset | visit(Bool) | snap(Choice)
 
 // The braces that a reply shows on its line of spares.
