@@ -23,7 +23,9 @@
 - Lengths are shown rounded up to whole hands, which is just the shortest spare that would reach.
 - When a brace comes off, the others move to shorter spares where they can, so the order of play
   never wastes a long one.
-- A line that names several spans is carried out whole or not at all, and is one step to undo.
+- A line that names several spans is carried out whole or not at all, and is one step to undo. It's
+  refused if it names a span twice. Its spans take spares in turn, and if one finds none that reaches,
+  the refusal says which came before it.
 - The "ways" that a frame can shift are independent ones, and any mix of them is a flex too. They're
   shown with one part of the frame held still.
 - After `snap`, `flex` goes around the ways to shift without that pole. But on a stiff storm kite that

@@ -114,13 +114,16 @@ pub fn hint_line(hint: Hint) -> Text {
   }
 }
 
-pub fn refusal_line(kite: Kite, span: Span, refusal: Refusal) -> Text {
+pub fn repeat_line(span: Span) -> Text { "{span.name()} is named twice." }
+
+// `earlier` are the spans before this one in the same line, which had first pick of the spares.
+pub fn refusal_line(kite: Kite, earlier: [Span], span: Span, refusal: Refusal) -> Text {
+  after = if earlier.is_empty() { "" } else { " That's after lashing {names(earlier)}." }
   match refusal {
     :no_such_joint => "This kite's lashing points are A to {letter(kite.points.size - 1)}."
     :already_there => "{span.name()} already has a pole."
     :crosses(painting) => "{span.name()} would cross the painted {painting}."
-    :bundle_empty => "There's no spare left for {span.name()}."
-    :too_far(longest) =>
-      "{span.name()} needs {kite.length(span)} hands, and the longest spare left is {longest}."
+    :bundle_empty => "There's no spare left for {span.name()}.{after}"
+    :too_far(longest) => "{span.name()} needs {kite.length(span)} hands, and the longest spare left is {longest}.{after}"
   }
 }

@@ -91,9 +91,10 @@ fn Session.lash(edit self, spans: [Span]) -> Text {
     })
 
   var frame = copy @frame()
-  for span in spans {
+  for at, span in spans {
+    if spans[..at].has(span) { return refused(screen.repeat_line(span), spans) }
     frame.lash(span) catch refusal {
-      return refused(screen.refusal_line(frame.kite, span, refusal), spans)
+      return refused(screen.refusal_line(frame.kite, spans[..at], span, refusal), spans)
     }
   }
 
@@ -107,7 +108,8 @@ fn Session.remove(edit self, spans: [Span]) -> Text {
     })
 
   var frame = copy @frame()
-  for span in spans {
+  for at, span in spans {
+    if spans[..at].has(span) { return refused(screen.repeat_line(span), spans) }
     if frame.kite.fixed.has(span) { return refused("{span.name()} is a fixed pole.", spans) }
     if not frame.unlash(span) { return refused("There's no brace on {span.name()}.", spans) }
   }
@@ -116,7 +118,7 @@ fn Session.remove(edit self, spans: [Span]) -> Text {
 }
 
 fn refused(reason: Str, spans: [Span]) -> Text {
-  if spans.size > 1 { "{reason} Nothing was changed." } else { reason }
+  if spans.size > 1 { screen.paragraph("{reason} Nothing was changed.") } else { reason }
 }
 
 fn Session.change_to(edit self, take frame: Frame) -> Text {

@@ -46,8 +46,10 @@ test "a line that gets in its own way says so" {
   expect reply_to(each("AC CA", "AC;remove AC AC")) == "AC is named twice. Nothing was changed."
   expect reply_to("AC BD")
     == "There's no spare left for BD. That's after lashing AC. Nothing was changed."
-  expect reply_to("kite 5;BG AF")
-    .contains("the longest spare left is 105. That's after lashing BG.")
+  expect reply_to("kite 5;BG AF").lines() == [
+    "AF needs 121 hands, and the longest spare left is 105. That's after lashing",
+    "BG. Nothing was changed.",
+  ]
 }
 
 expect reply_to("AC;remove AC;look") == reply_to("look")
