@@ -131,6 +131,11 @@ test "snap only imagines the loss" {
 
 expect reply_to("AC;exact") == "There's no flex to measure."
 
+test "exact says which pole its flex leaves out" {
+  expect reply_to("AC;snap AC;hint;exact").starts_with("Without AC it can shift like this.\n")
+  expect reply_to("kite 8;BF DF;exact").starts_with("Without AB it can shift like this.\n")
+}
+
 // Reads "(x, y)" from the start of the text.
 fn read_pair(text: Str) -> List<Integer> {
   text.trim_prefix("(")
