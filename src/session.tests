@@ -146,9 +146,9 @@ fn read_pair(text: Str) -> List<Integer> {
 
 // Works out from the printed numbers alone whether the distance across a span would change.
 fn is_strained(table_text: Str, span: Span) -> Bool {
-  rows = table_text.lines()
+  rows = table_text.lines().filter(row => row.contains(" at ("))
   var total = Integer.from_int(0)
-  (from, to) = (rows[span.from + 1], rows[span.to + 1])
+  (from, to) = (rows[span.from], rows[span.to])
   places = [from, to].map(row => read_pair(row.cut_text(" at ").1 else panic("no place")))
   speeds = [from, to].map(row => read_pair(row.cut_text("moves ").1 else "(0, 0)"))
   for axis in 0..2 {
@@ -258,6 +258,14 @@ test "whatever came before, flex goes around every weak pole or every way" (move
 
     expect shown.size == count
   }
+}
+
+test "the only pole that resists a printed flex is one that it leaves out" (moves: FewMoves) {
+  var game = game_after(each(Opening.all), moves)
+  printed = game.respond("exact")
+  if printed == "There's no flex to measure." { return }
+  resisting = game.frame().poles().filter(pole => is_strained(printed, pole))
+  expect resisting.size <= 1 and resisting.first() == pole_left_out(printed)
 }
 
 type Several = List<Choice> where 2 <= it.size <= 5
