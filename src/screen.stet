@@ -72,10 +72,11 @@ fn flex_line(scene: Scene, shifts: [Arrow]) -> Text {
   }
 }
 
-pub fn exact_table(kite: Kite, flex: Flex) -> Text {
-  var lines: List<Text> = [
-    "Places are in hands, right and up from the middle. Speeds are relative.",
-  ]
+pub fn exact_table(kite: Kite, scene: Scene) -> Text {
+  flex = scene.flex() else return "There's no flex to measure."
+  var lines = List<Text>()
+  if scene.lost is some(pole) { lines.push("Without {pole.name()} it can shift like this.") }
+  lines.push("Places are in hands, right and up from the middle. Speeds are relative.")
   for joint, point in kite.points {
     (x, y) = flex.velocity(joint)
     motion = if x.is_zero() and y.is_zero() { "stays still" } else { "moves ({x}, {y})" }

@@ -61,7 +61,7 @@ pub fn Session.respond(edit self, line: Str) -> Text {
     :flex => @show(@scene().next_focus())
     :snap(pole) if @frame().poles().has(pole) => @show(Focus { snapped: pole })
     :snap(span) => "There's no pole on {span.name()}."
-    :exact => @exact()
+    :exact => screen.exact_table(@frame().kite, @scene())
     :hint => screen.hint_line(solver.hint(@frame()))
     :look => @go_to(@at)
     :kites => @list_kites()
@@ -152,12 +152,6 @@ fn Session.look(self) -> Text {
 fn Session.show(edit self, focus: Focus) -> Text {
   @focus = focus
   @view()
-}
-
-fn Session.exact(self) -> Text {
-  scene = @scene()
-  flex = scene.flex() else return "There's no flex to measure."
-  screen.exact_table(@frame().kite, flex)
 }
 
 fn Session.view(self) -> Text {
