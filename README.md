@@ -48,13 +48,16 @@ show that an answer always comes: that the game never crashes or hangs is only t
 - Each brace has a spare of its own that is long enough, and no brace doubles another pole.
 - No brace touches the paint.
 - A brace is refused just when its span doesn't exist, has a pole, touches the paint or is too long
-  for every spare that's left, and the reason that's given is true.
+  for every spare that's left, and the reason that's given is true. In a line of several, the spans
+  before it count as lashed.
 - A brace takes the shortest unused spare that reaches. The same braces leave the same spares,
   whatever the order of play. If a brace is refused for want of a spare, no other way of sharing out
   the bundle would have fitted it.
 - Taking a brace off removes just that one. The others stay on, though they may change spares.
 - A line that lashes or removes braces either changes none, or does all that it names as one step.
-  Undo goes back exactly one step, and no line changes another kite.
+  It does take effect if it names no span twice, and they're all new braces that fit together with
+  those that are on, or for a removal, all braces that are on.
+- Undo goes back exactly one step, and no line changes another kite.
 
 **Proved of hints**
 - A hint says that nothing more is needed just when the kite is ready.
@@ -71,8 +74,10 @@ show that an answer always comes: that the game never crashes or hangs is only t
 
 **Only tested**
 - Each of the twelve kites can be braced from its bundle, and its fixed poles are clear of the paint.
-- Reading a command, and carrying out the right one. That a line whose spans are all allowed does take
-  effect, and `reset`, are compared with a simple model.
+  None is listed twice, which matters because the proofs would count the two as one pole.
+- Reading a command, and carrying out the right one. Runs of play, with `reset`, are compared with a
+  simple model.
+- That `flex` goes around every way, or every pole that the kite can't lose.
 - That a hint comes at all. The search is run from every position of all twelve kites, and compared
   with trying every set of braces. The whole hint is, too, on eight of them.
 - Putting verdicts, flexes, hints and lists into words and pictures. The picture is rounded to

@@ -1,7 +1,7 @@
 // A sitting with the game: a line goes in, and a reply comes out.
 import ./catalog { kites }
 import ./command { Command }
-import ./frame { Frame }
+import ./frame { Frame, can_lash, is_part_of, room_for_the_rest }
 import ./geometry { Span }
 import ./scene { Focus, Scene }
 import ./screen
@@ -36,6 +36,16 @@ spec fn keeps_other_kites(before: Session, after: Session) -> Bool {
   before.attempts.size == after.attempts.size and every at, attempt in before.attempts {
     at == before.at or identical(after.attempts[at], attempt)
   }
+}
+
+spec fn has_no_repeats(spans: [Span]) -> Bool {
+  every at, span in spans { not spans[..at].has(span) }
+}
+
+// Whether `fuller` shows that there's room for these new braces beside those that are on.
+spec fn shows_room(frame: Frame, spans: [Span], fuller: Frame) -> Bool {
+  is_part_of(frame, fuller)
+    and every span in spans { fuller.uses.has(span) and not frame.uses.has(span) }
 }
 
 pub fn Session.new(has_color: Bool) -> Session {
@@ -90,9 +100,26 @@ fn Session.lash(edit self, spans: [Span]) -> Text {
       has_brace(self, span) == (has_brace(old self, span) or spans.has(span))
     })
 
+  claim every fuller: Frame {
+    if has_no_repeats(spans) and shows_room((old self).frame(), spans, fuller) {
+      every span in spans { has_brace(self, span) }
+    }
+  }
+
   var frame = copy @frame()
   for at, span in spans {
+    invariant identical(frame.kite, @frame().kite)
+    invariant every other: Span {
+      frame.uses.has(other) == (has_brace(self, other) or spans[..at].has(other))
+    }
+
     if spans[..at].has(span) { return refused(screen.repeat_line(span), spans) }
+    prove every fuller: Frame {
+      if shows_room(@frame(), spans, fuller) { can_lash(frame, span) }
+    } by {
+      room_for_the_rest(frame, fuller)
+    }
+
     frame.lash(span) catch refusal {
       return refused(screen.refusal_line(frame.kite, spans[..at], span, refusal), spans)
     }
@@ -106,6 +133,10 @@ fn Session.remove(edit self, spans: [Span]) -> Text {
     or (is_one_step(old self, self) and every span: Span {
       has_brace(self, span) == (has_brace(old self, span) and not spans.has(span))
     })
+
+  claim if has_no_repeats(spans) and every span in spans { has_brace(old self, span) } {
+    every span in spans { not has_brace(self, span) }
+  }
 
   var frame = copy @frame()
   for at, span in spans {
