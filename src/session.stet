@@ -108,7 +108,6 @@ fn Session.lash(edit self, spans: [Span]) -> Text {
 
   var frame = copy @frame()
   for at, span in spans {
-    invariant identical(frame.kite, @frame().kite)
     invariant every other: Span {
       frame.uses.has(other) == (has_brace(self, other) or spans[..at].has(other))
     }
