@@ -265,7 +265,17 @@ test "the only pole that resists a printed flex is one that it leaves out" (move
   printed = game.respond("exact")
   if printed == "There's no flex to measure." { return }
   resisting = game.frame().poles().filter(pole => is_strained(printed, pole))
-  expect resisting.size <= 1 and resisting.first() == pole_left_out(printed)
+  expect resisting.all(pole => pole == pole_left_out(printed))
+  if judge(game.frame()) is :loose {
+    expect pole_left_out(printed) == game.focus.snapped
+  } else {
+    expect pole_left_out(printed) == resisting.first()
+  }
+}
+
+test "a loose frame's flex may have nothing to do with the snapped pole" {
+  printed = reply_to("kite 4;CD;snap DF;exact")
+  expect pole_left_out(printed) == spans("DF")[0] and not is_strained(printed, spans("DF")[0])
 }
 
 type Several = List<Choice> where 2 <= it.size <= 5
