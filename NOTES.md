@@ -1,13 +1,8 @@
 # Notes
 
 ## Open questions about the spec
-- **Does "any one pole" include the fixed poles?** It does here: a storm kite has to survive the
-  loss of a fixed pole or of a brace.
-- **Must a spare match its span exactly?** Not here. A spare fits any span up to its own length. It
-  can't be cut in two, or joined to another.
-- **Is a frame stiff if it gives only to first order?** Not here. The spec speaks of "a small motion
-  that the present poles fail to resist", so such a frame flexes, even if it would bind after moving
-  a little. Motion out of the kite's plane is ignored.
+- **Must each painting on a new kite matter by itself?** Not here. There's a second answer once all
+  the paint is gone, but one painting of several may only rule out wrong braces.
 
 ## Rules that must always hold
 1. A frame is called stiff only if none of its joints can shift, with no rounding in the verdict.
@@ -16,8 +11,16 @@
 4. Each spare is used at most once, and only on a span that it's long enough for.
 5. No pole crosses a painted area.
 6. Every kite can be braced from its bundle.
+7. Every new kite keeps rules 1 to 6, and has exactly one answer, which uses every spare.
+8. The same weather, points and pattern always give the same kite, whatever was played before, and
+   every allowed choice gives one.
+9. Making a kite never changes another kite, its braces or its undo steps.
 
 ## Other rules that a player would notice
+- The pole that a storm takes may be a fixed pole or a brace.
+- A spare fits any span up to its own length. It can't be cut in two, or joined to another.
+- A frame that gives only to first order flexes, even if it would bind after moving a little. Motion
+  out of the kite's plane is ignored.
 - Poles swivel at their ends, and aren't tied where they cross each other.
 - Painted areas are round, and a pole that touches the edge of one crosses it.
 - Lengths are shown rounded up to whole hands, which is just the shortest spare that would reach.
@@ -34,3 +37,22 @@
 - Any kite can be played at any time, and keeps its braces while you visit another. It counts as
   raised for as long as it's ready. Nothing is saved between runs.
 - An empty line draws the kite again, and the end of the input ends the game.
+- A new kite has half as many spares as points, rounded down, and a fixed pole at every point, none
+  doubled. It flexes at the start.
+- It has one to three named paintings, of radius 9 or more, inside the ring, and touching neither
+  each other nor a fixed pole. Without the paint, it would have a second answer.
+- It can't be solved by counting: some wrong way of lashing its whole bundle also gives every point
+  two poles, or three in a storm.
+- Patterns differ in their points, fixed poles, paint and bundle, though a rare repeat is allowed.
+  Their pictures are as readable as the twelve's. A kite usually comes within a second, and always
+  within five.
+- A new kite joins the end of the list, and every count includes it. Asking for one that's listed
+  goes back to it, with its braces and undo steps.
+- A bare `new` keeps the kite's weather and number of points (6 if it has fewer), and takes the first
+  pattern after its own that isn't listed with those. The twelve count as pattern 0, and 1 follows
+  999999.
+- `new` reads capitals, commas and numbers as other commands do, so `NEW calm, 06, +1` is Calm 6 1.
+  Any other line whose first word is `new` changes nothing, and is told how to ask.
+- `next` on the list's last kite mentions `new`, and so does raising that kite, or all of them.
+- `plan` changes nothing, not even the flex that's shown. Its fixed poles are in alphabetical order,
+  its spares shortest first, and its paintings from left to right, the higher first on a tie.
