@@ -23,6 +23,7 @@ It reads and prints whole lines, and wants a UTF-8 terminal of 80 columns and ab
 | `flex` | see the next way to flex, or the next pole that the kite can't lose |
 | `snap AC` | see what would happen if that pole broke |
 | `exact` | get the joints' places, and their exact speeds in the flex that's shown |
+| `plan` | print the kite as it was handed out, for working on paper |
 | `hint` | get one step toward an answer, from where you are |
 | `kites`, `kite 3`, `next` | choose a kite |
 | `look`, `help`, `quit` | draw the kite again, list the commands, or leave |

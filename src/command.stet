@@ -10,6 +10,7 @@ pub type Command =
   | flex
   | snap(Span)
   | exact
+  | plan
   | hint
   | look
   | kites
@@ -33,6 +34,7 @@ pub const help = """
     flex        show the next way to flex, or the next pole it can't lose
     snap AC     see what would happen if that pole broke (×)
     exact       give the numbers behind the flex that's shown
+    plan        print the kite as it was handed out, for working on paper
     hint        get one step toward an answer, from where you are
     look        draw the kite again
     kites       list the kites
@@ -53,6 +55,7 @@ pub fn Command.parse(line: Str) -> Command? {
     ["flex"] => :flex
     ["snap", ..] => if parse_spans(words[1..]) is some([span]) { :snap(span) } else { none }
     ["exact"] => :exact
+    ["plan"] => :plan
     ["hint"] => :hint
     ["kites"] => :kites
     ["kite", number] => :kite(try number.to_int())

@@ -1,7 +1,7 @@
 // The words and pictures that the player sees.
 import unicode/wrapping
 import ./frame { Frame, Refusal }
-import ./geometry { Span, all_spans, letter }
+import ./geometry { Point, Span, all_spans, letter }
 import ./kite { Kite }
 import ./picture { Arrow }
 import ./rigidity { Flex }
@@ -80,11 +80,34 @@ pub fn exact_table(kite: Kite, scene: Scene) -> Text {
   for joint, point in kite.points {
     (x, y) = flex.velocity(joint)
     motion = if x.is_zero() and y.is_zero() { "stays still" } else { "moves ({x}, {y})" }
-    lines.push("  {letter(joint)} at {"({point.x}, {point.y})".pad_end(11)}{motion}")
+    lines.push("  {letter(joint)} at {place(point).pad_end(11)}{motion}")
   }
 
   lines.join("\n")
 }
+
+// The kite as it was handed out.
+pub fn plan(kite: Kite) -> Text {
+  weather = match kite.weather {
+    :calm => "calm weather"
+    :storm => "a storm"
+  }
+
+  var lines: List<Text> = ["{kite.name}, for {weather}."]
+  lines.push("Places are in hands, right and up from the middle.")
+  for joint, point in kite.points { lines.push("  {letter(joint)} at {place(point)}") }
+  lines.push(paragraph("Fixed poles: {names(kite.fixed.sorted_by(pole => (pole.from, pole.to)))}"))
+  if kite.paintings.is_empty() { lines.push("Paint: none") }
+  for painting in kite.paintings.sorted_by(each => (each.disc.center.x, -each.disc.center.y)) {
+    disc = painting.disc
+    lines.push("Paint: {painting.name} at {place(disc.center)}, radius {disc.radius}")
+  }
+
+  lines.push("Bundle: {kite.bundle.map(length => "{length}").join(" ")}")
+  lines.join("\n")
+}
+
+fn place(point: Point) -> Text { "({point.x}, {point.y})" }
 
 // Every span without a pole, with the hands that it needs, and whether it could have one.
 pub fn span_list(frame: Frame) -> Text {

@@ -72,6 +72,7 @@ pub fn Session.respond(edit self, line: Str) -> Text {
     :snap(pole) if @frame().poles().has(pole) => @show(Focus { snapped: pole })
     :snap(span) => "There's no pole on {span.name()}."
     :exact => screen.exact_table(@frame().kite, @scene())
+    :plan => screen.plan(@frame().kite)
     :hint => screen.hint_line(solver.hint(@frame()))
     :look => @go_to(@at)
     :kites => @list_kites()
