@@ -103,6 +103,18 @@ pub fn finish(frame: Frame) -> List<Span>? {
   search(frame, options)
 }
 
+// Whether the kite has an answer that lacks one of this frame's braces. The braces come off one by
+// one, so that the searches with few spares come first, and no two of them cover the same ground.
+pub fn has_other_answer(frame: Frame) -> Bool {
+  var fewer = copy frame
+  for brace in frame.braces() {
+    _ = fewer.unlash(brace)
+    if search(fewer, without(fewer.options(), brace)) is not none { return true }
+  }
+
+  false
+}
+
 fn search(frame: Frame, allowed: [Span]) -> List<Span>? {
   claim if result is some(added) { leads_to_answer(frame, added) }
   claim if result is some(added) and added.first() is some(span) { can_lash(frame, span) }

@@ -102,3 +102,14 @@ test "every hint on the smaller kites is a step toward an answer" {
     }
   }
 }
+
+test "another answer is found just when trying every set of braces finds one" {
+  set_time_limit(120s)
+  start = Frame.new(kites[each(0, 1, 2, 3, 4, 7, 8)])
+  frames = every_frame(start, start.options())
+  answers = answers_among(frames)
+  for frame in frames {
+    braces = Set.of(frame.braces())
+    expect has_other_answer(frame) == answers.any(answer => not answer.has_all(braces))
+  }
+}
