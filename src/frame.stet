@@ -73,6 +73,11 @@ pub fn Frame.new(take kite: Kite) -> Frame {
   Frame { kite: Frozen.of(kite), uses }
 }
 
+// The same braces, on the same kite but for its paint.
+pub fn Frame.without_paint(self) -> Frame {
+  Frame { kite: Frozen.of(Kite { ..@kite, paintings: [] }), uses: @uses }
+}
+
 pub fn Frame.braces(self) -> List<Span> { @uses.filter_map(use => use) }
 
 pub spec fn poles_of(frame: Frame) -> [Span] {

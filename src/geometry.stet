@@ -67,6 +67,17 @@ pub fn length_needed(a: Point, b: Point) -> Int {
   if root * root == squared { root } else { root + 1 }
 }
 
+// A disc that touches the ring isn't inside it.
+pub fn Disc.is_inside_ring(self) -> Bool {
+  room = ring_radius - @radius
+  room > 0 and squared_distance(@center, Point { x: 0, y: 0 }) < room * room
+}
+
+pub fn Disc.meets(self, other: Disc) -> Bool {
+  reach = @radius + other.radius
+  squared_distance(@center, other.center) <= reach * reach
+}
+
 // Whether the disc holds the place that is part/whole of the way from a to b. Its edge counts.
 pub spec fn covers(disc: Disc, a: Point, b: Point, part: Int, whole: Int) -> Bool {
   x = whole * (a.x - disc.center.x) + part * (b.x - a.x)
