@@ -2,7 +2,7 @@
 import ./frame { Frame }
 import ./geometry { Disc, Span }
 import ./kite { Kite, Painting }
-import ./solver { has_other_answer }
+import ./solver { finish, has_other_answer }
 import ./verdict { judge }
 
 pub const least_radius = 9
@@ -14,7 +14,7 @@ pub fn is_fair(answer: Frame) -> Bool {
     and is_well_painted(answer.kite)
     and answer.spares_left().is_empty()
     and has_near_miss(answer)
-    and judge(answer) is :ready
+    and finish(answer) is some([])  // It's ready. Unlike `judge`, this stops at one weak pole.
     and judge(Frame.new(answer.kite)) is :loose
     and not has_other_answer(answer)
     and has_other_answer(answer.without_paint())
@@ -59,8 +59,12 @@ fn has_near_miss(answer: Frame) -> Bool {
 
 fn has_at_each_joint(kite: Kite, poles: [Span], least: Int) -> Bool {
   for joint in 0..kite.points.size {
-    if poles.count(pole => pole.from == joint or pole.to == joint) < least { return false }
+    if poles_at(poles, joint) < least { return false }
   }
 
   true
+}
+
+pub fn poles_at(poles: [Span], joint: Int) -> Int {
+  poles.count(pole => pole.from == joint or pole.to == joint)
 }

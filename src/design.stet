@@ -1,0 +1,24 @@
+// What a player names to get a new kite.
+import ./kite { Weather }
+
+pub const fewest_points = 6
+pub const most_points = 12
+pub const last_pattern = 999_999
+
+pub type PointCount = Int where fewest_points <= it <= most_points
+pub type Pattern = Int where 1 <= it <= last_pattern
+
+pub data Design { weather: Weather, point_count: PointCount, pattern: Pattern }
+
+pub fn Design.name(self) -> Text {
+  weather = match @weather {
+    :calm => "Calm"
+    :storm => "Storm"
+  }
+
+  "{weather} {@point_count} {@pattern}"
+}
+
+pub fn Design.story(self) -> Text {
+  "To play it another day, type new {@weather.name} {@point_count} {@pattern}."
+}

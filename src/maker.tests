@@ -1,0 +1,52 @@
+import codec
+import sha256
+import ./design { Pattern }
+import ./geometry { letter }
+import ./kite { Weather }
+import ./picture
+import ./scene { Focus, Scene }
+import ./screen
+
+fn designs_with(pattern: Pattern) -> List<Design> {
+  Weather.all.flat_map(weather => List.filled_by(7, i => Design {
+    weather,
+    point_count: 6 + i,
+    pattern,
+  }))
+}
+
+// If this fails, a kite that a player wrote down is no longer the one that they'd get.
+test "a design's kite never changes" {
+  set_time_limit(120s)
+  plans = (designs_with(1) + designs_with(999_999)).map(design => screen.plan(make(design)))
+  expect codec.hex(sha256.sha256(plans.join("\n")))[..16] == "0f792a23df317e7f"
+}
+
+test "a pattern with no luck gets pattern 1's frame, under its own name" {
+  set_time_limit(120s)
+  design = designs_with(417)[each(0..14)]
+  first = make(Design { ..design, pattern: 1 })
+  expect make_within(design, 0) == Kite { ..first, name: design.name(), story: design.story() }
+}
+
+test "patterns differ in their points, poles, paint and bundle" {
+  set_time_limit(120s)
+  (weather, point_count) = each((Weather.calm, 6), (Weather.storm, 6), (Weather.calm, 12))
+  made = List.filled_by(16, i => make(Design { weather, point_count, pattern: i + 1 }))
+  expect Set.of(made.map(kite => kite.points)).size == 16
+  expect Set.of(made.map(kite => kite.paintings[0].disc)).size == 16
+  expect Set.of(made.map(kite => kite.fixed.sorted_by(pole => (pole.from, pole.to)))).size >= 12
+  expect Set.of(made.map(kite => kite.bundle)).size >= 12
+}
+
+test "a new kite's first picture shows every letter, name and arrow" {
+  set_time_limit(120s)
+  frame = Frame.new(make(designs_with(each(2, 3))[each(0..14)]))
+  shifts = picture.arrows(Scene.of(frame, Focus {}).ways[0])
+  text = picture.draw(frame, shifts, none).lines(false).join("\n")
+  for joint in 0..frame.kite.points.size { expect text.count("{letter(joint)}") == 1 }
+  for painting in frame.kite.paintings { expect text.contains(painting.name) }
+  for arrow in shifts {
+    expect text.count("{arrow.mark()}") == shifts.count(other => other.mark() == arrow.mark())
+  }
+}
