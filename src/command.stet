@@ -1,4 +1,5 @@
 // Reads a line that the player typed.
+import ./design { Design }
 import ./geometry { Span }
 
 pub type Command =
@@ -16,6 +17,8 @@ pub type Command =
   | kites
   | kite(number: Int)
   | next
+  | new(Design)
+  | misspelled_new
   | help
   | quit
 
@@ -40,8 +43,16 @@ pub const help = """
     kites       list the kites
     kite 3      go to a kite
     next        go to the next kite
+    new storm 9 417
+                make that kite, or go back to it: calm or storm, 6 to 12
+                points, and a pattern from 1 to 999999
     help        show this
     quit        leave
+  """
+
+pub const how_to_ask = """
+  Type new, or new with a weather, 6 to 12 points and a pattern from 1 to 999999,
+  such as new storm 9 417.
   """
 
 pub fn Command.parse(line: Str) -> Command? {
@@ -60,6 +71,11 @@ pub fn Command.parse(line: Str) -> Command? {
     ["kites"] => :kites
     ["kite", number] => :kite(try number.to_int())
     ["next"] => :next
+    ["new", ..] => if Design.parse(words[1..]) is some(design) {
+      :new(design)
+    } else {
+      :misspelled_new
+    }
     ["help"] | ["?"] => :help
     ["quit"] | ["exit"] => :quit
     ["remove", ..] => :remove(try parse_spans(words[1..]))

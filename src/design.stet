@@ -10,6 +10,16 @@ pub type Pattern = Int where 1 <= it <= last_pattern
 
 pub data Design { weather: Weather, point_count: PointCount, pattern: Pattern }
 
+// Reads lowercase words such as storm 9 417.
+pub fn Design.parse(words: [Str]) -> Design? {
+  [weather, point_count, pattern] = words else return none
+  Design {
+    weather: try Weather.from_name(weather),
+    point_count: try PointCount.of(try point_count.to_int()),
+    pattern: try Pattern.of(try pattern.to_int()),
+  }
+}
+
 pub fn Design.name(self) -> Text {
   weather = match @weather {
     :calm => "Calm"

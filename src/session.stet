@@ -1,15 +1,18 @@
 // A sitting with the game: a line goes in, and a reply comes out.
 import ./catalog { kites }
 import ./command { Command }
+import ./design { Design }
 import ./frame { Frame, can_lash, is_part_of, room_for_the_rest }
 import ./geometry { Span }
+import ./maker
 import ./scene { Focus, Scene }
 import ./screen
 import ./solver
 import ./verdict { judge }
 
-// The work on one kite. `earlier` has the frame as it was before each change, for undo.
-data Attempt { frame: Frame, earlier: List<Frame> = [] }
+// The work on one kite. `earlier` has the frame as it was before each change, for undo. A handmade
+// kite has no design.
+data Attempt { frame: Frame, earlier: List<Frame> = [], design: Design? = none }
 
 // There's an attempt for each kite, so that a player can leave one and come back to it.
 pub type Session {
@@ -33,7 +36,7 @@ spec fn is_one_step(before: Session, after: Session) -> Bool {
 }
 
 spec fn keeps_other_kites(before: Session, after: Session) -> Bool {
-  before.attempts.size == after.attempts.size and every at, attempt in before.attempts {
+  before.attempts.size <= after.attempts.size and every at, attempt in before.attempts {
     at == before.at or identical(after.attempts[at], attempt)
   }
 }
@@ -66,7 +69,7 @@ pub fn Session.respond(edit self, line: Str) -> Text {
     :lash(spans) => @lash(spans)
     :remove(spans) => @remove(spans)
     :undo => @undo()
-    :reset => @change_to(Frame.new(kites[@at]))
+    :reset => @change_to(Frame.new(@frame().kite))
     :spans => screen.span_list(@frame())
     :flex => @show(@scene().next_focus())
     :snap(pole) if @frame().poles().has(pole) => @show(Focus { snapped: pole })
@@ -76,14 +79,16 @@ pub fn Session.respond(edit self, line: Str) -> Text {
     :hint => screen.hint_line(solver.hint(@frame()))
     :look => @go_to(@at)
     :kites => @list_kites()
-    :kite(number) if 1 <= number <= kites.size => @go_to(number - 1)
-    :kite(_) => "The kites are numbered from 1 to {kites.size}."
-    :next if @at + 1 < kites.size => @go_to(@at + 1)
-    :next => "This is the last kite. Type kites to see them all."
+    :kite(number) if 1 <= number <= @attempts.size => @go_to(number - 1)
+    :kite(_) => "The kites are numbered from 1 to {@attempts.size}."
+    :next if @at + 1 < @attempts.size => @go_to(@at + 1)
+    :next => "This is the last kite. Type kites to see them all, or new for another."
+    :new(design) => @ask_for(design)
+    :misspelled_new => command.how_to_ask
     :help => command.help
     :quit => {
       @is_over = true
-      "You raised {@raised_count()} of the {kites.size} kites."
+      "You raised {@raised_count()} of the {@attempts.size} kites."
     }
   }
 }
@@ -170,6 +175,16 @@ fn Session.undo(edit self) -> Text {
   @show(Focus {})
 }
 
+fn Session.ask_for(edit self, design: Design) -> Text {
+  if @place_of(design) is some(at) { return @go_to(at) }
+  @attempts.push(Attempt { frame: Frame.new(maker.make(design)), design })
+  @go_to(@attempts.size - 1)
+}
+
+fn Session.place_of(self, design: Design) -> Size? {
+  @attempts.find_where(attempt => attempt.design == design)
+}
+
 fn Session.go_to(edit self, at: Size) -> Text {
   @at = at
   @focus = Focus {}
@@ -177,7 +192,7 @@ fn Session.go_to(edit self, at: Size) -> Text {
 }
 
 fn Session.look(self) -> Text {
-  "{screen.introduction(@frame().kite, @at + 1, kites.size)}\n\n{@view()}"
+  "{screen.introduction(@frame().kite, @at + 1, @attempts.size)}\n\n{@view()}"
 }
 
 fn Session.show(edit self, focus: Focus) -> Text {
@@ -192,21 +207,25 @@ fn Session.view(self) -> Text {
 }
 
 fn Session.what_next(self) -> Str {
-  if @raised_count() == kites.size { return "Every kite is in the sky. The festival is yours." }
-  if @at + 1 < kites.size {
+  if @raised_count() == @attempts.size {
+    return "Every kite is in the sky. The festival is yours. Type new for another."
+  }
+
+  if @at + 1 < @attempts.size {
     "Type next for the next kite."
   } else {
-    "Type kites to see which are left."
+    "Type kites to see which are left, or new for another."
   }
 }
 
 fn Session.list_kites(self) -> Text {
   var lines = List<Text>()
+  digits = "{@attempts.size}".size
   for at, attempt in @attempts {
     frame = attempt.frame
     marker = if at == @at { ">" } else { " " }
     state = if judge(frame) is :ready { "raised" } else { "" }
-    number = "{at + 1}".pad_start(2)
+    number = "{at + 1}".pad_start(digits)
     line =
       "{marker} {number}  {frame.kite.name.pad_end(18)}{frame.kite.weather.name.pad_end(7)}{state}"
     lines.push(line.trim_end())
