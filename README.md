@@ -26,6 +26,7 @@ It reads and prints whole lines, and wants a UTF-8 terminal of 80 columns and ab
 | `plan` | print the kite as it was handed out, for working on paper |
 | `hint` | get one step toward an answer, from where you are |
 | `kites`, `kite 3`, `next` | choose a kite |
+| `new` | make a fresh kite, with this one's weather and number of points (6 if it has fewer) |
 | `new storm 9 417` | make a kite with that weather, number of points and pattern, or go back to it |
 | `look`, `help`, `quit` | draw the kite again, list the commands, or leave |
 

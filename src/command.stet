@@ -18,6 +18,7 @@ pub type Command =
   | kite(number: Int)
   | next
   | new(Design)
+  | another
   | misspelled_new
   | help
   | quit
@@ -43,6 +44,7 @@ pub const help = """
     kites       list the kites
     kite 3      go to a kite
     next        go to the next kite
+    new         make a fresh kite, with this one's weather and size
     new storm 9 417
                 make that kite, or go back to it: calm or storm, 6 to 12
                 points, and a pattern from 1 to 999999
@@ -71,6 +73,7 @@ pub fn Command.parse(line: Str) -> Command? {
     ["kites"] => :kites
     ["kite", number] => :kite(try number.to_int())
     ["next"] => :next
+    ["new"] => :another
     ["new", ..] => if Design.parse(words[1..]) is some(design) {
       :new(design)
     } else {

@@ -32,3 +32,14 @@ pub fn Design.name(self) -> Text {
 pub fn Design.story(self) -> Text {
   "To play it another day, type new {@weather.name} {@point_count} {@pattern}."
 }
+
+// The first pattern after `own` that isn't taken, where 1 follows the last. If they're all taken,
+// it's just the next one.
+pub fn next_pattern(own: Size, taken: Set<Int>) -> Pattern {
+  for skipped in 0..last_pattern {
+    pattern = (own + skipped) % last_pattern + 1
+    if not taken.has(pattern) { return pattern }
+  }
+
+  own % last_pattern + 1
+}

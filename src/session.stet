@@ -1,7 +1,7 @@
 // A sitting with the game: a line goes in, and a reply comes out.
 import ./catalog { kites }
 import ./command { Command }
-import ./design { Design }
+import ./design { Design, fewest_points, next_pattern }
 import ./frame { Frame, can_lash, is_part_of, room_for_the_rest }
 import ./geometry { Span }
 import ./maker
@@ -84,6 +84,7 @@ pub fn Session.respond(edit self, line: Str) -> Text {
     :next if @at + 1 < @attempts.size => @go_to(@at + 1)
     :next => "This is the last kite. Type kites to see them all, or new for another."
     :new(design) => @ask_for(design)
+    :another => @ask_for(@next_design())
     :misspelled_new => command.how_to_ask
     :help => command.help
     :quit => {
@@ -176,13 +177,27 @@ fn Session.undo(edit self) -> Text {
 }
 
 fn Session.ask_for(edit self, design: Design) -> Text {
-  if @place_of(design) is some(at) { return @go_to(at) }
+  if @attempts.find_where(attempt => attempt.design == design) is some(at) { return @go_to(at) }
   @attempts.push(Attempt { frame: Frame.new(maker.make(design)), design })
   @go_to(@attempts.size - 1)
 }
 
-fn Session.place_of(self, design: Design) -> Size? {
-  @attempts.find_where(attempt => attempt.design == design)
+fn Session.next_design(self) -> Design {
+  kite = @frame().kite
+  (weather, point_count) = (kite.weather, max(kite.points.size, fewest_points))
+  var taken = Set<Int>()
+  for attempt in @attempts {
+    listed = attempt.design else continue
+    if listed.weather == weather and listed.point_count == point_count {
+      _ = taken.add(listed.pattern)
+    }
+  }
+
+  Design {
+    weather,
+    point_count,
+    pattern: next_pattern(@attempts[@at].design?.pattern else 0, taken),
+  }
 }
 
 fn Session.go_to(edit self, at: Size) -> Text {

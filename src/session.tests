@@ -285,8 +285,24 @@ test "the largest new kite is raised by six hints, and is counted" {
   expect game.take_hint()
     .ends_with("{raised}\nType kites to see which are left, or new for another.")
   expect game.respond("kites").ends_with("\n> 13  Storm 12 999999   storm  raised")
-  expect game.respond("kite 14") == "The kites are numbered from 1 to 13."
-  expect game.respond("quit") == "You raised 1 of the 13 kites."
+  expect game.respond("new").starts_with("Kite 14 of 14: Storm 12 1\n")
+  expect game.respond("kite 15") == "The kites are numbered from 1 to 14."
+  expect game.respond("quit") == "You raised 1 of the 14 kites."
+}
+
+test "a bare new takes the next pattern that isn't listed" {
+  start = "AC;new calm 6 2;kite 1"
+  expect reply_to("{start};new").starts_with("Kite 14 of 14: Calm 6 1\n")
+  expect reply_to("{start};new;new").starts_with("Kite 15 of 15: Calm 6 3\n")
+
+  rows = reply_to("{start};new;new;kites").lines()
+  expect rows.size == 15 and rows[0] == "   1  The Diamond       calm   raised"
+}
+
+test "a bare new keeps the weather and size, and skips only patterns with both" {
+  expect reply_to("kite 8;new").starts_with("Kite 13 of 13: Storm 6 1\n")
+  expect reply_to("new storm 8 1;new calm 7 1;kite 5;new").starts_with("Kite 15 of 15: Calm 8 1\n")
+  expect reply_to("new calm 7 40;new").starts_with("Kite 14 of 14: Calm 7 41\n")
 }
 
 test "asking for a listed kite goes back to it, with its braces and undo steps" {
@@ -361,6 +377,16 @@ fn Session.play(edit self, move: Move) -> Text {
 test "every reply fits a terminal of 80 columns" (start: Place, moves: List<Move>) {
   var game = Session.new(false)
   _ = game.respond("kite {start + 1}")
+  for move in moves {
+    reply = game.play(move)
+    expect not reply.is_blank() and reply.lines().all(row => row.char_count() <= 80)
+  }
+}
+
+test "every command works on a new kite, and fits 80 columns" (design: Design, moves: FewMoves) {
+  set_time_limit(120s)
+  var game = Session.new(false)
+  _ = game.respond("new {design.name()}")
   for move in moves {
     reply = game.play(move)
     expect not reply.is_blank() and reply.lines().all(row => row.char_count() <= 80)
