@@ -4,8 +4,10 @@ import ./design { Pattern }
 import ./geometry { letter }
 import ./kite { Weather }
 import ./picture
+import ./samples { every_frame }
 import ./scene { Focus, Scene }
 import ./screen
+import ./verdict { judge }
 
 fn designs_with(pattern: Pattern) -> List<Design> {
   Weather.all.flat_map(weather => List.filled_by(7, i => Design {
@@ -49,4 +51,33 @@ test "a new kite's first picture shows every letter, name and arrow" {
   for arrow in shifts {
     expect text.count("{arrow.mark()}") == shifts.count(other => other.mark() == arrow.mark())
   }
+}
+
+fn all_frames(kite: Kite) -> List<Frame> { every_frame(Frame.new(kite), kite.clear_spans()) }
+
+fn fewest_at_a_joint(frame: Frame) -> Int {
+  ends = screen.names(frame.poles())
+  counts = List.filled_by(frame.kite.points.size, joint => ends.count("{letter(joint)}"))
+  counts.min() else panic("a kite has points")
+}
+
+// This uses neither the solver nor fairness.stet.
+test "trying every set of braces finds one answer, a false one, and more without the paint" {
+  set_time_limit(120s)
+  design = Design { weather: each(Weather.all), point_count: each(6..10), pattern: each(4, 5) }
+  kite = make(design)
+  frames = all_frames(kite)
+  expect judge(frames[0]) == :loose and fewest_at_a_joint(frames[0]) >= 1
+
+  answers = frames.filter(frame => judge(frame) == :ready)
+  expect answers.size == 1
+  expect answers[0].braces().size == kite.bundle.size and kite.bundle.size == design.point_count / 2
+
+  answer = Set.of(answers[0].braces())
+  enough = if design.weather is :storm { 3 } else { 2 }
+  expect frames.count(
+    frame => frame.spares_left().is_empty() and fewest_at_a_joint(frame) >= enough
+  ) >= 2
+  expect all_frames(Kite { ..kite, paintings: [] })
+    .any(frame => Set.of(frame.braces()) != answer and judge(frame) == :ready)
 }

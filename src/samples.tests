@@ -29,6 +29,18 @@ pub fn braced(kite: Kite, names: Str) -> Frame {
   frame
 }
 
+// The frame with each set of these braces that its bundle allows.
+pub fn every_frame(frame: Frame, open: [Span]) -> List<Frame> {
+  var frames: List<Frame> = [frame]
+  for i, brace in open {
+    var next = copy frame
+    next.lash(brace) catch _ { continue }
+    frames.append(every_frame(next, open[i + 1..]))
+  }
+
+  frames
+}
+
 // A way to brace each kite in the catalog. None of them came from this program's own search.
 pub const answers: List<Text> = [
   "AC",

@@ -1,6 +1,6 @@
 import random
 import ./catalog { kites }
-import ./samples { braced, span }
+import ./samples { braced, every_frame, span }
 import ./verdict { judge }
 
 // Follows the hints to the end, and returns how many there were.
@@ -33,18 +33,6 @@ test "hints lead out of a bundle that was used at random" {
 
 expect hint(braced(kites[2], "CF")) == :remove(span("CF"))
 expect hint(braced(kites[2], each("AC", "BD", "DF"))) == :nothing_to_do
-
-// The frame with each set of these braces that its bundle allows.
-fn every_frame(frame: Frame, open: [Span]) -> List<Frame> {
-  var frames: List<Frame> = [frame]
-  for i, brace in open {
-    var next = copy frame
-    next.lash(brace) catch _ { continue }
-    frames.append(every_frame(next, open[i + 1..]))
-  }
-
-  frames
-}
 
 fn answers_among(frames: [Frame]) -> List<Set<Span>> {
   frames.filter(frame => judge(frame) == :ready).map(frame => Set.of(frame.braces()))
