@@ -103,13 +103,41 @@ pub fn finish(frame: Frame) -> List<Span>? {
   search(frame, options)
 }
 
-// Whether the kite has an answer that lacks one of this frame's braces. The braces come off one by
-// one, so that the searches with few spares come first, and no two of them cover the same ground.
+// Whether `done` is an answer to the same kite, and lacks one of this frame's braces.
+pub spec fn is_other_answer(frame: Frame, done: Frame) -> Bool {
+  identical(done.kite, frame.kite) and is_ready(done) and not is_part_of(frame, done)
+}
+
+// The braces come off one by one, so that the searches with few spares come first, and no two of
+// them cover the same ground.
 pub fn has_other_answer(frame: Frame) -> Bool {
+  claim result == any done: Frame { is_other_answer(frame, done) }
+
+  braces = frame.braces()
   var fewer = copy frame
-  for brace in frame.braces() {
+  for at, brace in braces {
+    invariant identical(fewer.kite, frame.kite)
+    invariant every span: Span {
+      if fewer.uses.has(span) { braces[at..].has(span) }
+    }
+
+    invariant every done: Frame {
+      if is_answer(fewer, done) { is_part_of(frame, done) }
+    }
+
     _ = fewer.unlash(brace)
-    if search(fewer, without(fewer.options(), brace)) is not none { return true }
+    others = without(fewer.options(), brace)
+    prove every done: Frame {
+      if is_answer(fewer, done) and not done.uses.has(brace) { is_answer_from(fewer, others, done) }
+    } by {
+      room_for_the_rest(fewer, done)
+    }
+
+    if search(fewer, others) is some(added) {
+      prove frame.uses.has(brace) and not fewer.uses.has(brace) and not added.has(brace)
+      prove any done: Frame { is_answer(fewer, done) and not done.uses.has(brace) }
+      return true
+    }
   }
 
   false
@@ -117,6 +145,10 @@ pub fn has_other_answer(frame: Frame) -> Bool {
 
 fn search(frame: Frame, allowed: [Span]) -> List<Span>? {
   claim if result is some(added) { leads_to_answer(frame, added) }
+  claim if result is some(added) {
+    every span in added { allowed.has(span) }
+  }
+
   claim if result is some(added) and added.first() is some(span) { can_lash(frame, span) }
   claim (result is some(added) and added.is_empty()) == is_ready(frame)
   claim if result is none {
@@ -155,6 +187,9 @@ fn search(frame: Frame, allowed: [Span]) -> List<Span>? {
 fn remedies(frame: Frame, open: [Span]) -> List<Span>? {
   claim (result is none) == is_ready(frame)
   claim if result is some(spans) { is_one_needed(frame, open, spans) }
+  claim if result is some(spans) {
+    every span in spans { open.has(span) }
+  }
 
   (points, poles) = (frame.kite.points, frame.poles())
   spares = frame.spares_left().size
@@ -167,6 +202,9 @@ fn remedies(frame: Frame, open: [Span]) -> List<Span>? {
   var choices = List<List<Span>>()
   for joint, lack in lacks {
     invariant every spans in choices { is_one_needed(frame, open, spans) }
+    invariant every spans in choices {
+      every span in spans { open.has(span) }
+    }
 
     proof a_pole_must_end_here(frame, open, joint)
     if lack > 0 { choices.push(touching(open, joint)) }
