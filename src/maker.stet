@@ -34,7 +34,9 @@ fn first_fair(design: Design, seed: Int, drafts: Size) -> Kite? {
 
 // Each painting goes across the best braces so far, so that the obvious answer is the wrong one.
 fn draft(edit rng: Rng, design: Design) -> Kite? {
-  var kite = bare_kite(edit rng, design), braces = try likely_braces(kite)
+  var kite = bare_kite(edit rng, design)
+  if not is_one_piece(kite) { return none }
+  var braces = try likely_braces(kite)
   for _ in 0..3 {
     kite.paintings.push(try layout.paint_across(edit rng, kite, braces))
     braces = try likely_braces(kite)
@@ -54,6 +56,8 @@ fn bare_kite(edit rng: Rng, design: Design) -> Kite {
   // With its braces, the frame has as few poles as any that's ready.
   pole_count = 2 * points.size - 3 + Int(design.weather is :storm)
   fixed = layout.scatter_poles(edit rng, points, pole_count - points.size / 2)
+
+  // allow(slow-guard): a kite has at most 16 fixed poles to check.
   Kite {
     name: design.name(),
     story: design.story(),
@@ -62,6 +66,16 @@ fn bare_kite(edit rng: Rng, design: Design) -> Kite {
     fixed,
     bundle: [],
   }
+}
+
+fn is_one_piece(kite: Kite) -> Bool {
+  var joined = List.filled_by(kite.points.size, joint => joint == 0)
+  while kite.fixed.first_where(pole => joined[pole.from] != joined[pole.to]) is some(link) {
+    joined[link.from] = true
+    joined[link.to] = true
+  }
+
+  not joined.has(false)
 }
 
 // A quick guess at the shortest braces that would make the kite ready. In a storm, they go to

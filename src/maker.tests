@@ -21,7 +21,7 @@ fn designs_with(pattern: Pattern) -> List<Design> {
 test "a design's kite never changes" {
   set_time_limit(120s)
   plans = (designs_with(1) + designs_with(999_999)).map(design => screen.plan(make(design)))
-  expect codec.hex(sha256.sha256(plans.join("\n")))[..16] == "0f792a23df317e7f"
+  expect codec.hex(sha256.sha256(plans.join("\n")))[..16] == "2437042f9501faa2"
 }
 
 test "a pattern with no luck gets pattern 1's frame, under its own name" {
@@ -51,6 +51,13 @@ test "a new kite's first picture shows every letter, name and arrow" {
   for arrow in shifts {
     expect text.count("{arrow.mark()}") == shifts.count(other => other.mark() == arrow.mark())
   }
+}
+
+// These once came out in two pieces, with a blank row between them.
+test "a new kite's picture is in one piece" {
+  (point_count, pattern) = each((6, 9365), (6, 892_384), (8, 158_222))
+  frame = Frame.new(make(Design { weather: :calm, point_count, pattern }))
+  expect not picture.draw(frame, [], none).lines(false).has("")
 }
 
 fn all_frames(kite: Kite) -> List<Frame> { every_frame(Frame.new(kite), kite.clear_spans()) }
