@@ -188,6 +188,7 @@ pub fn Frame.unlash(edit self, span: Span) -> Bool {
     @uses.has(other) == (other != span and (old @uses).has(other))
   }
 
+  claim @uses.count(use => use is none) == (old @uses).count(use => use is none) + Int(result)
   claim result or @uses == old @uses
   claim identical(@kite, old @kite)
 

@@ -4,7 +4,7 @@
 // their kites. So this uses only whole numbers, and the calls of `random` that no release alters.
 import random { Rng }
 import ./design { Design }
-import ./fairness { is_fair, poles_at }
+import ./fairness { is_fair, keeps_the_rules, poles_at }
 import ./frame { Frame }
 import ./geometry { Length, Span }
 import ./kite { Kite }
@@ -13,7 +13,16 @@ import ./rigidity { flexes }
 
 const max_drafts = 10_000
 
-pub fn make(design: Design) -> Kite uses nothing { make_within(design, max_drafts) }
+pub spec fn fits(design: Design, kite: Kite) -> Bool {
+  kite.weather == design.weather and kite.points.size == design.point_count
+}
+
+// It uses no port, so nothing but the design can sway it.
+pub fn make(design: Design) -> Kite uses nothing {
+  claim fits(design, result) and keeps_the_rules(result)
+
+  make_within(design, max_drafts)
+}
 
 // A pattern that has no luck in time borrows the frame of pattern 1, which the tests make for every
 // weather and size. So every design gives a kite.
@@ -34,6 +43,8 @@ fn first_fair(design: Design, seed: Int, drafts: Size) -> Kite? {
 
 // Each painting goes across the best braces so far, so that the obvious answer is the wrong one.
 fn draft(edit rng: Rng, design: Design) -> Kite? {
+  claim if result is some(made) { fits(design, made) and keeps_the_rules(made) }
+
   var kite = bare_kite(edit rng, design)
   if not is_one_piece(kite) { return none }
   var braces = try likely_braces(kite)

@@ -92,6 +92,7 @@ pub fn hint(frame: Frame) -> Hint {
 // Braces from the spares that are left, which would make the frame ready to raise.
 pub fn finish(frame: Frame) -> List<Span>? {
   claim if result is some(added) { leads_to_answer(frame, added) } else { not can_finish(frame) }
+  claim (result is some([])) == is_ready(frame)
 
   options = frame.options()
   prove every done: Frame {
