@@ -41,6 +41,15 @@ spec fn keeps_other_kites(before: Session, after: Session) -> Bool {
   }
 }
 
+spec fn keeps_every_kite(before: Session, after: Session) -> Bool {
+  before.attempts.size <= after.attempts.size
+    and every at, attempt in before.attempts { identical(after.attempts[at], attempt) }
+}
+
+spec fn is_playing(game: Session, design: Design) -> Bool {
+  game.attempts.get(game.at) is some(attempt) and attempt.design == design
+}
+
 spec fn has_no_repeats(spans: [Span]) -> Bool {
   every at, span in spans { not spans[..at].has(span) }
 }
@@ -61,6 +70,12 @@ pub fn Session.welcome(self) -> Text {
 
 pub fn Session.respond(edit self, line: Str) -> Text {
   claim keeps_other_kites(old self, self)
+  claim match Command.parse(line) {
+    some(:new(design)) => keeps_every_kite(old self, self) and is_playing(self, design)
+    some(:another) => keeps_every_kite(old self, self)
+    some(:misspelled_new) => identical(self, old self)
+    else => @attempts.size == (old @attempts).size
+  }
 
   typed = Command.parse(line)
     else return "I didn't follow that. Type two letters, such as AC, to lash a brace, or type help."
@@ -177,6 +192,15 @@ fn Session.undo(edit self) -> Text {
 }
 
 fn Session.ask_for(edit self, design: Design) -> Text {
+  claim keeps_every_kite(old self, self) and is_playing(self, design)
+  claim if any attempt in old @attempts { attempt.design == design } {
+    @attempts.size == (old @attempts).size
+  } else {
+    @attempts.size == (old @attempts).size + 1
+      and @attempts.last() is some(added)
+      and identical(added.frame.kite, maker.make(design))
+  }
+
   if @attempts.find_where(attempt => attempt.design == design) is some(at) { return @go_to(at) }
   @attempts.push(Attempt { frame: Frame.new(maker.make(design)), design })
   @go_to(@attempts.size - 1)
