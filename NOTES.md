@@ -46,11 +46,13 @@
 - Patterns differ in their points, fixed poles, paint and bundle, though a rare repeat is allowed.
   Their pictures are as readable as the twelve's. A kite usually comes within a second, and always
   within five.
+- A new kite's fixed poles are in one piece, with at most two gaps in the rim, and paint may close
+  off a gap. It has at least as many spans within reach as points, less two.
 - A new kite joins the end of the list, and every count includes it. Asking for one that's listed
   goes back to it, with its braces and undo steps.
 - A bare `new` keeps the kite's weather and number of points (6 if it has fewer), and takes the first
   pattern after its own that isn't listed with those. The twelve count as pattern 0, and 1 follows
-  999999.
+  999999. If every pattern is listed, it goes to the next one.
 - `new` reads capitals, commas and numbers as other commands do, so `NEW calm, 06, +1` is Calm 6 1.
   Any other line whose first word is `new` changes nothing, and is told how to ask.
 - `next` on the list's last kite mentions `new`, and so does raising that kite, or all of them.

@@ -3,7 +3,8 @@
 A structure puzzle for the terminal: lash a few bamboo poles across a great round kite, so that no
 part of its frame can flex. Each of its twelve kites has a ring of lashing points, some fixed poles
 and a bundle of spares, and most have paint that no pole may cross. Arrows show how the joints can
-still shift. The last five are storm kites, which must stay stiff after losing any one pole.
+still shift. The last five are storm kites, which must stay stiff after losing any one pole. It
+also makes new kites on demand.
 
 ## Playing
 
@@ -32,6 +33,14 @@ It reads and prints whole lines, and wants a UTF-8 terminal of 80 columns and ab
 
 Counting poles isn't enough. The points lie exactly on one circle, where some frames flex that would
 be stiff almost anywhere else. The third kite has an example.
+
+## New kites
+
+`new storm 9 417` names a weather (`calm` or `storm`), 6 to 12 points and a pattern from 1 to 999999.
+The same three always give the same kite, so you can come back to one or pass it to a friend. It
+joins the end of the list until the game ends. A bare `new` takes the next pattern that isn't listed.
+Each has exactly one answer, and where the picture is crowded, `plan` lists its points, poles, paint
+and bundle.
 
 ## How sure it is
 
@@ -69,6 +78,22 @@ show that an answer always comes: that the game never crashes or hangs is only t
   brace that some answer does without, and if taking off a single one would be enough, it's such a
   one.
 
+**Proved of asking for a kite**
+- A line that's read as `new` changes no listed kite, braces or undo steps, not even those in play.
+- A choice that's listed goes back to its kite. Any other adds one, which depends on nothing but its
+  weather, points and pattern.
+
+**Checked on every new kite.** Kites are drafted at random until one passes a check. It's proved that
+one which passes:
+- has the weather and number of points that were asked for, half as many spares, rounded down, and a
+  fixed pole at every point, none doubled;
+- flexes at the start, and has exactly one answer, which uses every spare;
+- has one to three named paintings, of radius 9 or more, which touch no fixed pole, and would have a
+  second answer without them;
+- has a wrong way to lash the whole bundle that gives every point two poles, or three in a storm.
+
+The check also keeps paintings inside the ring and off each other. Those two sums are only tested.
+
 **Checked as it runs.** If one of these failed, the program would stop.
 - Dividing an equation by its common factor leaves no remainder.
 - Each flex is confirmed before it's used. This check is also proved to pass.
@@ -78,10 +103,16 @@ show that an answer always comes: that the game never crashes or hangs is only t
 **Only tested**
 - Each of the twelve kites can be braced from its bundle, and its fixed poles are clear of the paint.
   None is listed twice, which matters because the proofs would count the two as one pole.
+- That every allowed choice gives a kite, and soon. A pattern whose first 10,000 drafts all fail gets
+  the frame of pattern 1, which is made in the tests for each weather and size. The slowest kind,
+  a storm kite of 12 points, typically takes a tenth or two of a second.
+- That patterns differ, that their pictures are readable, and that a later version makes the same
+  kites. These are tried on a sample.
+- Which pattern a bare `new` takes.
 - Reading a command, and carrying out the right one. Runs of play, with `reset`, are compared with a
   simple model.
 - That `flex` goes around every way, or every pole that the kite can't lose.
 - That a hint comes at all. The search is run from every position of all twelve kites, and compared
   with trying every set of braces. The whole hint is, too, on eight of them.
-- Putting verdicts, flexes, hints and lists into words and pictures. The picture is rounded to
-  characters, so its arrows are approximate. The numbers from `exact` aren't.
+- Putting verdicts, flexes, hints, plans and lists into words and pictures. The picture is rounded
+  to characters, so its arrows are approximate. The numbers from `exact` aren't.
