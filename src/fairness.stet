@@ -89,7 +89,6 @@ proof fn no_room_for_another(answer: Frame) {
 // first.
 pub fn is_fair(answer: Frame) -> Bool {
   claim if result { keeps_the_rules(answer.kite) } by {
-    prove is_ready(answer)
     no_room_for_another(answer)
     prove not is_stiff(answer.kite.points, answer.kite.fixed)
     prove is_one_of_two_unpainted(answer)
