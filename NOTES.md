@@ -1,8 +1,8 @@
 # Notes
 
 ## Open questions about the spec
-- **Must each painting on a new kite matter by itself?** Not here. There's a second answer once all
-  the paint is gone, but one painting of several may only rule out wrong braces.
+- **May a player paint over a kite's last answer?** Not here, since rule 6 and SPEC.md say that every
+  kite can be braced. So on a kite with one answer, trying the brush can give away where its braces go.
 
 ## Rules that must always hold
 1. A frame is called stiff only if none of its joints can shift, with no rounding in the verdict.
@@ -15,6 +15,8 @@
 8. The same weather, points and pattern always give the same kite, whatever was played before, and
    every allowed choice gives one.
 9. Making a kite never changes another kite, its braces or its undo steps.
+10. Painting never changes a pole, a brace, the bundle or another kite.
+11. A refused painting changes nothing, and `undo` takes an accepted one back exactly.
 
 ## Other rules that a player would notice
 - The pole that a storm takes may be a fixed pole or a brace.
@@ -34,13 +36,14 @@
 - After `snap`, `flex` goes around the ways to shift without that pole. But on a stiff storm kite that
   isn't ready, it goes on to the next pole that the kite can't lose, or to the first if the snapped
   pole isn't one of them.
-- Any kite can be played at any time, and keeps its braces while you visit another. It counts as
-  raised for as long as it's ready. Nothing is saved between runs.
+- Any kite can be played at any time, and keeps its braces and paintings while you visit another. It
+  counts as raised for as long as it's ready. Nothing is saved between runs.
 - An empty line draws the kite again, and the end of the input ends the game.
 - A new kite has half as many spares as points, rounded down, and a fixed pole at every point, none
   doubled. It flexes at the start.
-- It has one to three named paintings, of radius 9 or more, inside the ring, and touching neither
-  each other nor a fixed pole. Without the paint, it would have a second answer.
+- It comes with one to three named paintings, of radius 9 or more, inside the ring, and touching
+  neither each other nor a fixed pole. They need only matter together: with all of them gone it would
+  have a second answer, but one of several may only rule out wrong braces.
 - It can't be solved by counting: some wrong way of lashing its whole bundle also gives every point
   two poles, or three in a storm.
 - Patterns differ in their points, fixed poles, paint and bundle, though a rare repeat is allowed.
@@ -49,7 +52,7 @@
 - A new kite's fixed poles are in one piece, with at most two gaps in the rim, and paint may close
   off a gap. It has at least as many spans within reach as points, less two.
 - A new kite joins the end of the list, and every count includes it. Asking for one that's listed
-  goes back to it, with its braces and undo steps.
+  goes back to it, with its braces, paintings and undo steps.
 - A bare `new` keeps the kite's weather and number of points (6 if it has fewer), and takes the first
   pattern after its own that isn't listed with those. The twelve count as pattern 0, and 1 follows
   999999. If every pattern is listed, it goes to the next one.
@@ -57,4 +60,17 @@
   Any other line whose first word is `new` changes nothing, and is told how to ask.
 - `next` on the list's last kite mentions `new`, and so does raising that kite, or all of them.
 - `plan` changes nothing, not even the flex that's shown. Its fixed poles are in alphabetical order,
-  its spares shortest first, and its paintings from left to right, the higher first on a tie.
+  its spares shortest first, and its paintings from left to right, the higher first on a tie. It
+  leaves out the player's paintings.
+- `paint` takes a name of 1 to 9 letters from a to z, two numbers from -65 to 65 and a radius from 9
+  to 40, read as in `new`. Any other line whose first word is `paint` changes nothing, and is told how
+  to paint. Names are shown in lower case, and may repeat.
+- A painting is refused for the first of these that applies: it touches or leaves the ring; it touches
+  a painting (the one whose center is leftmost is named, the higher on a tie); it touches a fixed pole
+  or a brace (the first alphabetically is named); or it would leave the kite with no answer.
+- Any answer will do for that, even one that needs the present braces to come off.
+- Each painting is one step to undo. `reset` takes off the player's paintings and braces as one step,
+  or as no step if there are none.
+- A brace that would cross several paintings is told of the oldest, and the kite's own come first.
+- A name that's wider than its painting sticks out, where a pole or a later painting may cover part
+  of it.
