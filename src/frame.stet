@@ -1,6 +1,6 @@
 // A kite with the braces that the player has lashed on so far.
 import ./geometry { Length, Span, squared_distance, touches }
-import ./kite { Kite, is_open }
+import ./kite { Kite, Painting, is_open }
 
 part frame_proofs
 
@@ -76,6 +76,17 @@ pub fn Frame.new(take kite: Kite) -> Frame {
 // The same braces, on the same kite but for its paint.
 pub fn Frame.without_paint(self) -> Frame {
   Frame { kite: Frozen.of(Kite { ..@kite, paintings: [] }), uses: @uses }
+}
+
+// The same braces, on the same kite with one more painting.
+pub fn Frame.with_painting(self, painting: Painting) -> Frame {
+  proved require every use in @uses {
+    if use is some(span) {
+      not touches(painting.disc, @kite.points[span.from], @kite.points[span.to])
+    }
+  }
+
+  Frame { kite: Frozen.of(Kite { ..@kite, paintings: @kite.paintings + [painting] }), uses: @uses }
 }
 
 pub fn Frame.braces(self) -> List<Span> { @uses.filter_map(use => use) }

@@ -1,4 +1,4 @@
-// A puzzle as it's handed to the player.
+// A puzzle: its points, fixed poles, paint and bundle, without any braces.
 import ./geometry {
   Disc, Length, Point, Span, all_spans, are_in_line, length_needed, ring_radius, touches,
 }
@@ -7,6 +7,9 @@ import ./geometry {
 pub type Weather = calm | storm
 
 pub data Painting { name: Text, disc: Disc }
+
+// A key that sorts paintings by their centers, the higher first on a tie.
+pub fn Painting.left_to_right(self) -> (Int, Int) { (@disc.center.x, -@disc.center.y) }
 
 pub data Kite {
   name: Text,

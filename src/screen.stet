@@ -98,7 +98,7 @@ pub fn plan(kite: Kite) -> Text {
   for joint, point in kite.points { lines.push("  {letter(joint)} at {place(point)}") }
   lines.push(paragraph("Fixed poles: {names(kite.fixed.sorted_by(pole => (pole.from, pole.to)))}"))
   if kite.paintings.is_empty() { lines.push("Paint: none") }
-  for painting in kite.paintings.sorted_by(each => (each.disc.center.x, -each.disc.center.y)) {
+  for painting in kite.paintings.sorted_by(each => each.left_to_right()) {
     disc = painting.disc
     lines.push("Paint: {painting.name} at {place(disc.center)}, radius {disc.radius}")
   }

@@ -1,0 +1,25 @@
+// Where a player may paint.
+import ./frame { Frame }
+import ./geometry { Disc, Span }
+import ./kite { Kite, Painting }
+
+pub type Obstacle = ring | painting(name: Text) | pole(Span)
+
+pub fn paint(frame: Frame, painting: Painting) -> Frame {
+  disc = painting.disc
+  if not disc.is_inside_ring() { fail Obstacle.ring }
+  if leftmost_painting_met(frame.kite, disc) is some(other) { fail Obstacle.painting(other.name) }
+  if first_pole_met(frame, disc) is some(pole) { fail Obstacle.pole(pole) }
+  frame.with_painting(painting)
+}
+
+fn leftmost_painting_met(kite: Kite, disc: Disc) -> Painting? {
+  kite.paintings.filter(other => disc.meets(other.disc)).min_by(other => other.left_to_right())
+}
+
+fn first_pole_met(frame: Frame, disc: Disc) -> Span? {
+  points = frame.kite.points
+  frame.poles()
+    .filter(pole => disc.is_crossed(points[pole.from], points[pole.to]))
+    .min_by(pole => (pole.from, pole.to))
+}
