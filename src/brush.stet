@@ -2,15 +2,24 @@
 import ./frame { Frame }
 import ./geometry { Disc, Span }
 import ./kite { Kite, Painting }
+import ./solver { finish }
 
-pub type Obstacle = ring | painting(name: Text) | pole(Span)
+pub type Obstacle =
+  | ring
+  | painting(name: Text)
+  | pole(Span)
+  | last_answer  // The kite couldn't be braced from its bundle any more.
 
 pub fn paint(frame: Frame, painting: Painting) -> Frame {
   disc = painting.disc
   if not disc.is_inside_ring() { fail Obstacle.ring }
   if leftmost_painting_met(frame.kite, disc) is some(other) { fail Obstacle.painting(other.name) }
   if first_pole_met(frame, disc) is some(pole) { fail Obstacle.pole(pole) }
-  frame.with_painting(painting)
+  painted = frame.with_painting(painting)
+
+  // The search starts from the bare kite, since the braces that are on may be wrong ones.
+  if finish(Frame.new(painted.kite)) is none { fail Obstacle.last_answer }
+  painted
 }
 
 fn leftmost_painting_met(kite: Kite, disc: Disc) -> Painting? {

@@ -1,6 +1,8 @@
+import random
 import ./catalog { kites }
 import ./geometry { Coordinate, Length, Point }
-import ./samples { braced, span, spans }
+import ./samples { braced, every_frame, span, spans }
+import ./verdict { judge }
 
 fn spot(x: Coordinate, y: Coordinate, radius: Length, name: Str = "dot") -> Painting {
   Painting { name, disc: Disc { center: Point { x, y }, radius } }
@@ -48,4 +50,45 @@ test "the painting with the leftmost center is named, the higher on a tie" {
 
   expect paint(frame, spot(24, 0, 9)) fails :painting("high")
   expect paint(frame, spot(34, -12, 9)) fails :painting("low")
+}
+
+test "paint may cover any answer but the last" {
+  expect paint(diamond(), spot(0, 0, 9)) fails :last_answer
+  expect paint(diamond(), spot(0, 30, 9)).options() == spans("BD")
+  expect paint(paint(diamond(), spot(20, 0, 12)), spot(0, 30, 9)) fails :last_answer
+}
+
+// The Cartwheel's only spare is wasted on CF.
+test "wrong braces don't keep a kite from being painted" {
+  dead_end = braced(kites[2], "CF")
+  expect finish(dead_end) is none
+  expect paint(dead_end, spot(30, 0, 9)).braces() == spans("CF")
+}
+
+test "a painting that touches nothing is refused just when no set of braces would be left" {
+  set_time_limit(120s)
+  start = Frame.new(kites[each(0, 1, 2, 3, 4, 7, 8)])
+  points = start.kite.points
+  var answers = every_frame(start, start.options()).filter(frame => judge(frame) == :ready)
+  var frame = copy start, rng = random.new(1), refusals = 0
+  for _ in 0..300 {
+    painting = spot(rng.below(111) - 55, rng.below(111) - 55, 9 + rng.below(4))
+    left = answers.filter(
+      answer => not answer.braces().any(b => painting.disc.is_crossed(points[b.from], points[b.to]))
+    )
+
+    frame = paint(frame, painting) catch obstacle {
+      if obstacle is :last_answer {
+        expect left.is_empty()
+        refusals += 1
+      }
+
+      continue
+    }
+
+    expect not left.is_empty()
+    answers = left
+  }
+
+  expect refusals > 0
 }
