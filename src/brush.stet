@@ -1,14 +1,24 @@
-// Where a player may paint.
+// What a player may paint, and where.
 import ./frame { Frame }
-import ./geometry { Disc, Span }
+import ./geometry { Coordinate, Disc, Point, Span }
 import ./kite { Kite, Painting }
 import ./solver { finish }
+
+type Radius = Int where 9 <= it <= 40
 
 pub type Obstacle =
   | ring
   | painting(name: Text)
   | pole(Span)
   | last_answer  // The kite couldn't be braced from its bundle any more.
+
+// Reads lowercase words such as heart 20 0 12.
+pub fn parse(words: [Str]) -> Painting? {
+  [name, x, y, radius] = words else return none
+  if not (1 <= name.size <= 9 and name.bytes.all(byte => byte is 'a'..='z')) { return none }
+  center = Point { x: try Coordinate.of(try x.to_int()), y: try Coordinate.of(try y.to_int()) }
+  Painting { name, disc: Disc { center, radius: try Radius.of(try radius.to_int()) } }
+}
 
 pub fn paint(frame: Frame, painting: Painting) -> Frame {
   disc = painting.disc

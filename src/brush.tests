@@ -1,6 +1,6 @@
 import random
 import ./catalog { kites }
-import ./geometry { Coordinate, Length, Point }
+import ./geometry { Length }
 import ./samples { braced, every_frame, span, spans }
 import ./verdict { judge }
 

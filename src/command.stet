@@ -1,10 +1,14 @@
 // Reads a line that the player typed.
+import ./brush
 import ./design { Design }
 import ./geometry { Span }
+import ./kite { Painting }
 
 pub type Command =
   | lash(List<Span>)
   | remove(List<Span>)
+  | paint(Painting)
+  | misspelled_paint
   | undo
   | reset
   | spans
@@ -32,8 +36,11 @@ pub const help = """
     AC          lash the shortest spare that reaches from A to C
     AC BD       lash several at once
     remove AC   take a brace off, and put it back in the bundle
+    paint heart 20 0 12
+                add a round painting: a name of 1 to 9 letters, its center's
+                place as in plan (-65 to 65), and a radius from 9 to 40
     undo        take back your last change to this kite
-    reset       take off every brace
+    reset       take off every brace, and every painting of yours
     spans       list where a pole could go, and how long it must be
     flex        show the next way to flex, or the next pole it can't lose
     snap AC     see what would happen if that pole broke (×)
@@ -57,11 +64,21 @@ pub const how_to_ask = """
   such as new storm 9 417.
   """
 
+pub const how_to_paint = """
+  Type paint, a name of 1 to 9 letters, two numbers from -65 to 65 for its place
+  and a radius from 9 to 40, such as paint heart 20 0 12.
+  """
+
 pub fn Command.parse(line: Str) -> Command? {
   lowered = line.lower_ascii().replace(",", " ")
   words = lowered.words().list()
   match words {
     [] | ["look"] => :look
+    ["paint", ..] => if brush.parse(words[1..]) is some(painting) {
+      :paint(painting)
+    } else {
+      :misspelled_paint
+    }
     ["undo"] => :undo
     ["reset"] => :reset
     ["spans"] => :spans

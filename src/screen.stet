@@ -1,5 +1,6 @@
 // The words and pictures that the player sees.
 import unicode/wrapping
+import ./brush { Obstacle }
 import ./frame { Frame, Refusal }
 import ./geometry { Point, Span, all_spans, letter }
 import ./kite { Kite }
@@ -150,4 +151,15 @@ pub fn refusal_line(kite: Kite, earlier: [Span], span: Span, refusal: Refusal) -
     :bundle_empty => "There's no spare left for {span.name()}.{after}"
     :too_far(longest) => "{span.name()} needs {kite.length(span)} hands, and the longest spare left is {longest}.{after}"
   }
+}
+
+pub fn obstacle_line(obstacle: Obstacle) -> Text {
+  reason: Text = match obstacle {
+    :ring => "it must lie inside the ring"
+    :painting(name) => "it would touch the painted {name}"
+    :pole(span) => "it would touch {span.name()}"
+    :last_answer => "the kite could no longer be braced from its bundle"
+  }
+
+  "You can't paint there: {reason}."
 }

@@ -1,18 +1,29 @@
 // A sitting with the game: a line goes in, and a reply comes out.
+import ./brush
 import ./catalog { kites }
 import ./command { Command }
 import ./design { Design, fewest_points, next_pattern }
 import ./frame { Frame, can_lash, is_part_of, room_for_the_rest }
 import ./geometry { Span }
+import ./kite { Kite, Painting }
 import ./maker
 import ./scene { Focus, Scene }
 import ./screen
 import ./solver
 import ./verdict { judge }
 
-// The work on one kite. `earlier` has the frame as it was before each change, for undo. A handmade
-// kite has no design.
-data Attempt { frame: Frame, earlier: List<Frame> = [], design: Design? = none }
+// The work on one kite.
+data Attempt {
+  handed_out: Frozen<Kite>,  // The frame's own kite also has the player's paintings.
+  frame: Frame,
+  earlier: List<Frame> = [],  // The frame as it was before each change, for undo.
+  design: Design?,            // A handmade kite has none.
+}
+
+fn Attempt.new(take kite: Kite, design: Design?) -> Attempt {
+  frame = Frame.new(kite)
+  Attempt { handed_out: frame.kite, frame, design }
+}
 
 // There's an attempt for each kite, so that a player can leave one and come back to it.
 pub type Session {
@@ -61,7 +72,7 @@ spec fn shows_room(frame: Frame, spans: [Span], fuller: Frame) -> Bool {
 }
 
 pub fn Session.new(has_color: Bool) -> Session {
-  Session { attempts: kites.map(kite => Attempt { frame: Frame.new(kite) }), has_color }
+  Session { attempts: kites.map(kite => Attempt.new(kite, none)), has_color }
 }
 
 pub fn Session.welcome(self) -> Text {
@@ -83,14 +94,16 @@ pub fn Session.respond(edit self, line: Str) -> Text {
   match typed {
     :lash(spans) => @lash(spans)
     :remove(spans) => @remove(spans)
+    :paint(painting) => @paint(painting)
+    :misspelled_paint => command.how_to_paint
     :undo => @undo()
-    :reset => @change_to(Frame.new(@frame().kite))
+    :reset => @change_to(Frame.new(@attempts[@at].handed_out))
     :spans => screen.span_list(@frame())
     :flex => @show(@scene().next_focus())
     :snap(pole) if @frame().poles().has(pole) => @show(Focus { snapped: pole })
     :snap(span) => "There's no pole on {span.name()}."
     :exact => screen.exact_table(@frame().kite, @scene())
-    :plan => screen.plan(@frame().kite)
+    :plan => screen.plan(@attempts[@at].handed_out)
     :hint => screen.hint_line(solver.hint(@frame()))
     :look => @go_to(@at)
     :kites => @list_kites()
@@ -173,9 +186,17 @@ fn refused(reason: Str, spans: [Span]) -> Text {
   if spans.size > 1 { screen.paragraph("{reason} Nothing was changed.") } else { reason }
 }
 
+fn Session.paint(edit self, painting: Painting) -> Text {
+  painted = brush.paint(@frame(), painting) catch obstacle { return screen.obstacle_line(obstacle) }
+  @change_to(painted)
+}
+
 fn Session.change_to(edit self, take frame: Frame) -> Text {
   edit attempt = @attempts[@at]
-  if frame.uses != attempt.frame.uses { attempt.earlier.push(replace(edit attempt.frame, frame)) }
+  if frame.uses != attempt.frame.uses or frame.kite.paintings != attempt.frame.kite.paintings {
+    attempt.earlier.push(replace(edit attempt.frame, frame))
+  }
+
   @show(Focus {})
 }
 
@@ -202,7 +223,7 @@ fn Session.ask_for(edit self, design: Design) -> Text {
   }
 
   if @attempts.find_where(attempt => attempt.design == design) is some(at) { return @go_to(at) }
-  @attempts.push(Attempt { frame: Frame.new(maker.make(design)), design })
+  @attempts.push(Attempt.new(maker.make(design), design))
   @go_to(@attempts.size - 1)
 }
 
