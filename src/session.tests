@@ -1,5 +1,5 @@
 import big { Integer }
-import ./geometry { all_spans }
+import ./geometry { Point, all_spans }
 import ./samples { answers, spans }
 
 // The reply to the last of these lines, which have semicolons between them.
@@ -468,7 +468,7 @@ table Word | text: Str {
 
 type Place = Int where 0 <= it < 12
 type Choice = Int where 0 <= it < 66
-type Move = say(Word) | lash(Choice) | remove(Choice) | snap(Choice)
+type Move = say(Word) | lash(Choice) | remove(Choice) | snap(Choice) | paint(Point)
 type FewMoves = List<Move> where it.size <= 16
 
 fn Session.play(edit self, move: Move) -> Text {
@@ -478,6 +478,7 @@ fn Session.play(edit self, move: Move) -> Text {
     :lash(n) => choices[n % choices.size].name()
     :remove(n) => "remove {choices[n % choices.size].name()}"
     :snap(n) => "snap {choices[n % choices.size].name()}"
+    :paint(center) => "paint butterfly {center.x} {center.y} 9"
   }
 
   @respond(line)
@@ -500,6 +501,23 @@ test "every command works on a new kite, and fits 80 columns" (design: Design, m
     reply = game.play(move)
     expect not reply.is_blank() and reply.lines().all(row => row.char_count() <= 80)
   }
+}
+
+test "hints raise a kite that has been painted all over" (start: Place, moves: FewMoves) {
+  set_time_limit(120s)
+  var game = Session.new(false)
+  _ = game.respond("kite {start + 1}")
+  for move in moves { _ = game.play(move) }
+  for x in -45..=45 by 15 {
+    for y in -45..=45 by 15 { _ = game.play(:paint(Point { x, y })) }
+  }
+
+  for _ in 0..2 * game.frame().uses.size {
+    advice = game.respond("hint")
+    if advice.cut_text("Try ").1 is some(line) { _ = game.respond(line.trim_suffix(".")) }
+  }
+
+  expect game.respond("look").contains(raised)
 }
 
 // Random moves seldom make a frame stiff, so these give them a start.
@@ -586,17 +604,38 @@ test "the reason for refusing a line is true of the kite" (is_removal: Bool, num
   }
 }
 
-type Step = lash(List<Choice>) | remove(List<Choice>) | undo | reset | visit(Bool) | snap(Choice)
+type Step =
+  | lash(List<Choice>)
+  | remove(List<Choice>)
+  | undo
+  | reset
+  | visit(Bool)
+  | snap(Choice)
+  | paint(Bool)
+
+// What the player has added to a kite.
+data Work { braces: Set<Span> = Set(), paintings: Set<Text> = Set() }
 
 // The braces that a reply shows on its line of spares.
 fn braces_shown(reply: Str) -> Set<Span> {
   Set.of(all_spans(12).filter(span => reply.contains(" on {span.name()}]")))
 }
 
-// Any of an answer's braces fit together, so the model needs no rules about spares or paint.
-test "play on two kites agrees with a history of each one's braces" (steps: List<Step>) {
+fn work_shown(reply: Str) -> Work {
+  names: List<Text> = ["ox", "yak"]
+  Work {
+    braces: braces_shown(reply),
+    paintings: Set.of(names.filter(name => reply.contains(name))),
+  }
+}
+
+// Any of an answer's braces fit together, and miss the ox and the yak, so the model needs no rules
+// about spares or paint.
+test "play on two kites agrees with a history of each one's braces and paintings" (
+  steps: List<Step>,
+) {
   var game = Session.new(false), at = 3
-  var histories = List<List<Set<Span>>>.filled(kites.size, [Set()])
+  var histories = List<List<Work>>.filled(kites.size, [Work {}])
   _ = game.respond("kite {at + 1}")
   for step in steps {
     choices = spans(answers[at])
@@ -606,14 +645,19 @@ test "play on two kites agrees with a history of each one's braces" (steps: List
       :lash(numbers) => {
         named = numbers.first_items(2).map(n => choices[n % choices.size])
         _ = game.respond("lash {screen.names(named)}")
-        more = before.union(Set.of(named))
-        if more.size == before.size + named.size { after = more }
+        more = before.braces.union(Set.of(named))
+        if more.size == before.braces.size + named.size { after.braces = more }
       }
       :remove(numbers) => {
         named = numbers.first_items(2).map(n => choices[n % choices.size])
         _ = game.respond("remove {screen.names(named)}")
-        fewer = before.difference(Set.of(named))
-        if fewer.size == before.size - named.size { after = fewer }
+        fewer = before.braces.difference(Set.of(named))
+        if fewer.size == before.braces.size - named.size { after.braces = fewer }
+      }
+      :paint(is_ox) => {
+        (name, place) = if is_ox { ("ox", "-20 22") } else { ("yak", "-13 -20") }
+        _ = game.respond("paint {name} {place} 9")
+        _ = after.paintings.add(name)
       }
       :undo => {
         _ = game.respond("undo")
@@ -621,7 +665,7 @@ test "play on two kites agrees with a history of each one's braces" (steps: List
       }
       :reset => {
         _ = game.respond("reset")
-        after = Set()
+        after = Work {}
       }
       :visit(is_storm) => {
         at = if is_storm { 7 } else { 3 }
@@ -631,6 +675,6 @@ test "play on two kites agrees with a history of each one's braces" (steps: List
     }
 
     if after != before { histories[at].push(after) }
-    expect braces_shown(game.respond("look")) == histories[at].last()
+    expect work_shown(game.respond("look")) == histories[at].last()
   }
 }
