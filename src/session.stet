@@ -1,5 +1,5 @@
 // A sitting with the game: a line goes in, and a reply comes out.
-import ./brush
+import ./brush { adds_only, can_paint }
 import ./catalog { kites }
 import ./command { Command }
 import ./design { Design, fewest_points, next_pattern }
@@ -81,10 +81,14 @@ pub fn Session.welcome(self) -> Text {
 
 pub fn Session.respond(edit self, line: Str) -> Text {
   claim keeps_other_kites(old self, self)
+  claim every at, attempt in old @attempts {
+    identical(@attempts[at].handed_out, attempt.handed_out)
+  }
+
   claim match Command.parse(line) {
     some(:new(design)) => keeps_every_kite(old self, self) and is_playing(self, design)
     some(:another) => keeps_every_kite(old self, self)
-    some(:misspelled_new) => identical(self, old self)
+    some(:misspelled_new | :misspelled_paint) => identical(self, old self)
     else => @attempts.size == (old @attempts).size
   }
 
@@ -187,6 +191,15 @@ fn refused(reason: Str, spans: [Span]) -> Text {
 }
 
 fn Session.paint(edit self, painting: Painting) -> Text {
+  claim keeps_other_kites(old self, self)
+  claim if can_paint((old self).frame(), painting) {
+    is_one_step(old self, self)
+      and @frame().uses == (old self).frame().uses
+      and adds_only(painting, (old self).frame().kite, @frame().kite)
+  } else {
+    identical(self, old self)
+  }
+
   painted = brush.paint(@frame(), painting) catch obstacle { return screen.obstacle_line(obstacle) }
   @change_to(painted)
 }
@@ -220,6 +233,7 @@ fn Session.ask_for(edit self, design: Design) -> Text {
     @attempts.size == (old @attempts).size + 1
       and @attempts.last() is some(added)
       and identical(added.frame.kite, maker.make(design))
+      and identical(added.handed_out, added.frame.kite)
   }
 
   if @attempts.find_where(attempt => attempt.design == design) is some(at) { return @go_to(at) }
