@@ -4,7 +4,7 @@ A structure puzzle for the terminal: lash a few bamboo poles across a great roun
 part of its frame can flex. Each of its twelve kites has a ring of lashing points, some fixed poles
 and a bundle of spares, and most have paint that no pole may cross. Arrows show how the joints can
 still shift. The last five are storm kites, which must stay stiff after losing any one pole. It
-also makes new kites on demand.
+also makes new kites on demand, and lets you paint any kite.
 
 ## Playing
 
@@ -19,7 +19,9 @@ It reads and prints whole lines, and wants a UTF-8 terminal of 80 columns and ab
 | Type | To |
 |-|-|
 | `AC`, or `AC BD` | lash the shortest spare that reaches from A to C |
-| `remove AC`, `undo`, `reset` | take braces off |
+| `remove AC` | take a brace off |
+| `paint heart 20 0 12` | add a round painting with that name, center and radius |
+| `undo`, `reset` | take back your last change, or take off all your braces and paintings |
 | `spans` | see where a pole could go, and how long it must be |
 | `flex` | see the next way to flex, or the next pole that the kite can't lose |
 | `snap AC` | see what would happen if that pole broke |
@@ -41,6 +43,17 @@ The same three always give the same kite, so you can come back to one or pass it
 joins the end of the list until the game ends. A bare `new` takes the next pattern that isn't listed.
 Each has exactly one answer, and where the picture is crowded, `plan` lists its points, poles, paint
 and bundle.
+
+## Painting
+
+`paint heart 20 0 12` adds a round painting named heart, with its center at (20, 0), measured as in
+`plan`, and a radius of 12. A name has 1 to 9 letters from a to z, the center's numbers run from -65
+to 65, and the radius from 9 to 40. It's then paint like any other, which no later brace may cross.
+You can paint any kite, raised or not, as often as there's room. Each painting is one step to undo,
+`reset` takes yours off, and `plan` leaves them out.
+
+A painting must lie inside the ring, and touch neither the ring, another painting nor a pole. It must
+also leave some way to brace the kite from its bundle, so The Diamond can't be painted in the middle.
 
 ## How sure it is
 
@@ -78,6 +91,14 @@ show that an answer always comes: that the game never crashes or hangs is only t
   brace that some answer does without, and if taking off a single one would be enough, it's such a
   one.
 
+**Proved of painting**
+- A painting is accepted just when it's inside the ring, touches no painting or pole, and leaves the
+  kite an answer. The sums for the ring and for two paintings touching are only tested.
+- An accepted one is added as one step to undo, and changes no pole, brace, spare or other kite.
+- A refused one changes nothing. Its reason is the first that applies, and names the leftmost
+  painting that it touches, the higher on a tie, or the first such pole in the alphabet.
+- No line changes the kite as it was handed out. That `plan` and `reset` use it is only tested.
+
 **Proved of asking for a kite**
 - A line that's read as `new` changes no listed kite, braces or undo steps, not even those in play.
 - A choice that's listed goes back to its kite. Any other adds one, which depends on nothing but its
@@ -109,10 +130,11 @@ The check also keeps paintings inside the ring and off each other. Those two sum
 - That patterns differ, that their pictures are readable, and that a later version makes the same
   kites. These are tried on a sample.
 - Which pattern a bare `new` takes.
-- Reading a command, and carrying out the right one. Runs of play, with `reset`, are compared with a
-  simple model.
+- Reading a command, and carrying out the right one. Runs of play, with `paint` and `reset`, are
+  compared with a simple model.
 - That `flex` goes around every way, or every pole that the kite can't lose.
 - That a hint comes at all. The search is run from every position of all twelve kites, and compared
-  with trying every set of braces. The whole hint is, too, on eight of them.
+  with trying every set of braces. The whole hint is, too, on eight of them. Kites that a player has
+  painted are tried on a sample.
 - Putting verdicts, flexes, hints, plans and lists into words and pictures. The picture is rounded
   to characters, so its arrows are approximate. The numbers from `exact` aren't.
