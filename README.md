@@ -57,9 +57,12 @@ also leave some way to brace the kite from its bundle, so The Diamond can't be p
 
 ## How sure it is
 
-The proofs cover any kite and any position, and not just the twelve kites here. They're about the
-answers that the program works out, and stop before those are put into words and pictures. They don't
-show that an answer always comes: that the game never crashes or hangs is only tested.
+The proofs cover any kite and any position, and not just the twelve kites here. They're about what
+the program works out, and stop before that's put into words and pictures. They don't show that a
+reply always comes: that the game never crashes or hangs is only tested.
+
+Below, a kite is *ready* when it can be raised, and an *answer* is a set of braces from its bundle
+that makes it ready.
 
 **Proved of stiffness**
 - A calm kite is judged ready just when it's stiff: every small motion that no pole resists leaves
@@ -79,25 +82,27 @@ show that an answer always comes: that the game never crashes or hangs is only t
   whatever the order of play. If a brace is refused for want of a spare, no other way of sharing out
   the bundle would have fitted it.
 - Taking a brace off removes just that one. The others stay on, though they may change spares.
-- A line that lashes or removes braces either changes none, or does all that it names as one step.
-  It does take effect if it names no span twice, and they're all new braces that fit together with
-  those that are on, or for a removal, all braces that are on.
-- Undo goes back exactly one step, and no line changes another kite.
+- A line that lashes or removes braces either changes nothing, or does all that it names as one step.
+- Unless it names a span twice, a line of new braces is accepted if they all fit beside those that
+  are on, and a removal is accepted if its braces are all on.
+- Undo goes back exactly one step. No line changes any kite but the one in play.
 
 **Proved of hints**
 - A hint says that nothing more is needed just when the kite is ready.
 - A brace that it suggests is accepted, and the kite can then be finished with none coming off.
-- It asks for a brace to come off just when the kite can't be finished with them all. It names a
-  brace that some answer does without, and if taking off a single one would be enough, it's such a
-  one.
+- It asks for a brace to come off just when the kite can't be finished with them all on. It names
+  one that some answer does without.
+- If taking off a single brace would let you finish, the one that it names will do.
 
 **Proved of painting**
 - A painting is accepted just when it's inside the ring, touches no painting or pole, and leaves the
-  kite an answer. The sums for the ring and for two paintings touching are only tested.
+  kite an answer.
 - An accepted one is added as one step to undo, and changes no pole, brace, spare or other kite.
-- A refused one changes nothing. Its reason is the first that applies, and names the leftmost
-  painting that it touches, the higher on a tie, or the first such pole in the alphabet.
-- No line changes the kite as it was handed out. That `plan` and `reset` use it is only tested.
+- A refused one changes nothing. Its reason is the first that applies: the ring, a painting, a pole,
+  or leaving no answer.
+- If it touches several paintings, the leftmost is named, or the higher on a tie. If it touches
+  several poles, the first in the alphabet is.
+- The game keeps a copy of each kite as it was handed out, and no line changes that copy.
 
 **Proved of asking for a kite**
 - A line that's read as `new` changes no listed kite, braces or undo steps, not even those in play.
@@ -106,14 +111,13 @@ show that an answer always comes: that the game never crashes or hangs is only t
 
 **Checked on every new kite.** Kites are drafted at random until one passes a check. It's proved that
 one which passes:
-- has the weather and number of points that were asked for, half as many spares, rounded down, and a
-  fixed pole at every point, none doubled;
+- has the weather and number of points that were asked for;
+- has half as many spares as points, rounded down, and a fixed pole at every point, none doubled;
 - flexes at the start, and has exactly one answer, which uses every spare;
-- has one to three named paintings, of radius 9 or more, which touch no fixed pole, and would have a
-  second answer without them;
+- has one to three named paintings, of radius 9 or more, which are inside the ring and touch neither
+  each other nor a fixed pole;
+- would have a second answer if all its paint were gone;
 - has a wrong way to lash the whole bundle that gives every point two poles, or three in a storm.
-
-The check also keeps paintings inside the ring and off each other. Those two sums are only tested.
 
 **Checked as it runs.** If one of these failed, the program would stop.
 - Dividing an equation by its common factor leaves no remainder.
@@ -123,10 +127,16 @@ The check also keeps paintings inside the ring and off each other. Those two sum
 
 **Only tested**
 - Each of the twelve kites can be braced from its bundle, and its fixed poles are clear of the paint.
-  None is listed twice, which matters because the proofs would count the two as one pole.
+  No fixed pole is listed twice, which matters because the proofs would count the two as one.
+- The formulas for whether a painting is inside the ring, and whether two paintings touch. The proofs
+  of painting and of new kites take both on trust.
+- That your paintings stay on until `undo` or `reset` takes them off, and that a kite keeps its
+  braces when you look at it, or leave it by `kite` or `next`.
+- That `plan` prints the kite as it was handed out, and that `reset` goes back to that.
 - That every allowed choice gives a kite, and soon. A pattern whose first 10,000 drafts all fail gets
   the frame of pattern 1, which is made in the tests for each weather and size. The slowest kind,
-  a storm kite of 12 points, typically takes a tenth or two of a second.
+  a storm kite of 12 points, typically takes under half a second, but a rare one takes several
+  seconds, and one has taken over six (see REVIEWS.md).
 - That patterns differ, that their pictures are readable, and that a later version makes the same
   kites. These are tried on a sample.
 - Which pattern a bare `new` takes.
