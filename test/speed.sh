@@ -1,0 +1,23 @@
+#!/bin/sh
+# Times the making of kites by the built program, $PROGRAM.
+set -eu
+
+# Plays the file `moves` within this many seconds. The other scripts run beside this one, so the
+# best of three runs counts.
+play_within() {
+  for _ in 1 2 3; do
+    code=0
+    timeout "$1" "$PROGRAM" < moves > out || code=$?
+    test "$code" = 124 || return "$code"
+  done
+
+  echo "$(head -n 1 moves): took over $1 seconds" >&2
+  return 1
+}
+
+# This pattern takes 3,477 drafts, where most of its kind take a few hundred.
+printf 'new storm 12 545\nplan\n' > moves
+play_within 2
+grep -qF 'Fixed poles: AB AL BC CD CE DF EF EG EH FG FI GH IJ IK JK KL' out
+grep -qF 'Paint: owl at (-35, 28), radius 13' out
+grep -qF 'Bundle: 30 30 60 70 75 80' out
