@@ -15,7 +15,3 @@ for weather in calm storm; do
     grep -qF 'You raised 1 of the 13 kites.' out
   done
 done
-
-# The largest kites come within a second, on average.
-{ echo 'kite 12'; seq 30 | sed 's/.*/new/'; } | timeout 30 "$PROGRAM" > out
-grep -qF 'Kite 42 of 42: Storm 12 30' out

@@ -21,3 +21,14 @@ play_within 2
 grep -qF 'Fixed poles: AB AL BC CD CE DF EF EG EH FG FI GH IJ IK JK KL' out
 grep -qF 'Paint: owl at (-35, 28), radius 13' out
 grep -qF 'Bundle: 30 30 60 70 75 80' out
+
+# Not every pattern can be timed. But a kite's time goes by its drafts, each of which has the same
+# chance, so the unluckiest of a million patterns takes about 14 times the average. This allows for
+# 35 times. With 12 points in a storm, that's over 10,000 drafts, which is where a pattern gives up.
+for weather in storm calm; do
+  for points in 12 11 10 9 8 7 6; do
+    { echo "new $weather $points 1"; seq 34 | sed 's/.*/new/'; } > moves
+    play_within 5
+    grep -q "^Kite 47 of 47: .* $points 35$" out
+  done
+done
