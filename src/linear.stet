@@ -64,45 +64,65 @@ pub spec fn values_of_each(found: [List<Integer>]) -> [Unknowns] {
 
 // Returns independent solutions for the first `width` unknowns, of which every other solution is a
 // mix. It eliminates the last unknown, solves for the rest, and then works that one out.
-pub fn solutions(rows: [List<Integer>], width: Size) -> List<List<Integer>> {
-  claim is_basis(rows, values_of_each(result), width)
+pub fn solutions(take rows: List<List<Integer>>, width: Size) -> List<List<Integer>> {
+  claim is_basis(old rows, values_of_each(result), width)
   claim every x: Unknowns {
-    if result.is_empty() and solves(rows, x, width) { is_all_zero(x, width) }
+    if result.is_empty() and solves(old rows, x, width) { is_all_zero(x, width) }
   }
 
   if width == 0 { return [] }
   last = width - 1
-  pivot = rows.first_where(row => not row[last].is_zero()) else {
+  at = rows.find_where(row => not row[last].is_zero()) else {
     // No equation limits the last unknown.
     shorter = solutions(rows, last)
     var found = shorter.map(solution => solution + [Integer.from_int(0)])
     found.push(List.filled_by(width, i => Integer.from_int(if i == last { 1 } else { 0 })))
-    proof basis_with_free_unknown(rows, values_of_each(shorter), values_of_each(found), last)
+    proof basis_with_free_unknown(old rows, values_of_each(shorter), values_of_each(found), last)
     return found
   }
 
-  rest = eliminate_from_all(rows, pivot, last)
-  shorter = solutions(rest, last)
+  pivot = rows.remove(at)
+  eliminate_from_all(edit rows, pivot, last)
+  spec rest = rows
+  shorter = solutions(rows, last)
   found = shorter.map(solution => extended(solution, pivot))
-  proof basis_with_pivot(rows, pivot, rest, values_of_each(shorter), values_of_each(found), last)
+  proof basis_with_pivot(
+    old rows,
+    pivot,
+    rest,
+    values_of_each(shorter),
+    values_of_each(found),
+    last,
+  )
   found
 }
 
-// The equations that follow from `rows` and `pivot`, and don't involve the unknown `last`.
-fn eliminate_from_all(rows: [List<Integer>], pivot: [Integer], last: Size) -> List<List<Integer>> {
+// Uses `pivot` to take the unknown `last` out of each equation. Most of a kite's don't involve it,
+// and making a new kite would be much slower if those were copied.
+fn eliminate_from_all(edit rows: List<List<Integer>>, pivot: [Integer], last: Size) {
   claim every x: Unknowns {
-    if solves(rows, x, last + 1) and left_side(pivot, x, last + 1) == 0 { solves(result, x, last) }
-  }
-
-  claim every x: Unknowns {
-    if entry(pivot, last) != 0 and left_side(pivot, x, last + 1) == 0 and solves(result, x, last) {
-      solves(rows, x, last + 1)
+    if solves(old rows, x, last + 1) and left_side(pivot, x, last + 1) == 0 {
+      solves(rows, x, last)
     }
   }
 
-  var rest = List<List<Integer>>()
-  for row in rows { rest.push(eliminate(row, pivot, last)) }
-  rest
+  claim every x: Unknowns {
+    if entry(pivot, last) != 0 and left_side(pivot, x, last + 1) == 0 and solves(rows, x, last) {
+      solves(old rows, x, last + 1)
+    }
+  }
+
+  for at, edit row in rows {
+    invariant every x: Unknowns {
+      if entry(pivot, last) != 0 and left_side(pivot, x, last + 1) == 0 {
+        every i in 0..at {
+          (left_side(rows[i], x, last) == 0) == (left_side((old rows)[i], x, last + 1) == 0)
+        }
+      }
+    }
+
+    if not row[last].is_zero() { row = eliminate(row, pivot, last) }
+  }
 }
 
 fn eliminate(row: [Integer], pivot: [Integer], last: Size) -> List<Integer> {
@@ -120,8 +140,7 @@ fn eliminate(row: [Integer], pivot: [Integer], last: Size) -> List<Integer> {
     }
   }
 
-  if row[last].is_zero() { return copy row }
-  mixed = List.filled_by(last, i => row[i].mul(pivot[last]).sub(pivot[i].mul(row[last])))
+  mixed = List.filled_by(last, i => determinant(row[i], row[last], pivot[i], pivot[last]))
   prove every x: Unknowns {
     left_side(mixed, x, last)
       == left_side(row, x, last + 1) * entry(pivot, last)
@@ -130,7 +149,20 @@ fn eliminate(row: [Integer], pivot: [Integer], last: Size) -> List<Integer> {
     mixing(mixed, row, pivot, entry(pivot, last), entry(row, last), x, last)
   }
 
-  in_lowest_terms(mixed)
+  // Looking for a common factor doesn't pay while the numbers are short.
+  if mixed.all(value => value.magnitude.bit_length() < 32) { mixed } else { in_lowest_terms(mixed) }
+}
+
+// An Integer's arithmetic allocates at each step, so this does without it where it can.
+fn determinant(a: Integer, b: Integer, c: Integer, d: Integer) -> Integer {
+  claim result.value() == a.value() * d.value() - c.value() * b.value()
+
+  if a.is_zero() and c.is_zero() { return Integer.from_int(0) }
+  if (a.to_int(), b.to_int(), c.to_int(), d.to_int()) is (some(p), some(q), some(r), some(s)) {
+    return Integer.from_i128(i128(p) * i128(s) - i128(r) * i128(q))
+  }
+
+  a.mul(d).sub(c.mul(b))
 }
 
 // Adds the value that the pivot gives the next unknown, and scales the rest to keep it whole.

@@ -16,16 +16,24 @@ test "tells apart rows that a float would take for equal" {
   expect solve([[n, n - 1], [n - 1, n - 2]], 2).is_empty()
 }
 
+test "a determinant is exact at the edges of an Int, and past them" {
+  (least, most) = (Integer.from_int(Int.min_value()), Integer.from_int(Int.max_value()))
+  numbers: List<Integer> = [least.sub_int(1), least, Integer.from_int(0), most, most.add_int(1)]
+  (a, b) = (numbers[each(0..5)], numbers[each(0..5)])
+  (c, d) = (numbers[each(0..5)], numbers[each(0..5)])
+  expect determinant(a, b, c, d) == a.mul(d).sub(b.mul(c))
+}
+
 type Small = Int where -2 <= it <= 2
 
 test "three equations have a solution just when their determinant is zero" (m: [[Small; 3]; 3]) {
-  var determinant = 0
+  var total = 0
   for i in 0..3 {
     (j, k) = ((i + 1) % 3, (i + 2) % 3)
-    determinant += m[0][i] * (m[1][j] * m[2][k] - m[1][k] * m[2][j])
+    total += m[0][i] * (m[1][j] * m[2][k] - m[1][k] * m[2][j])
   }
 
-  expect solve(m.map(row => row.map(n => Int(n))), 3).is_empty() == (determinant != 0)
+  expect solve(m.map(row => row.map(n => Int(n))), 3).is_empty() == (total != 0)
 }
 
 test "each solution fits every equation" (rows: List<[i8; 5]>) {

@@ -12,6 +12,7 @@ play_within() {
   done
 
   echo "$(head -n 1 moves): took over $1 seconds" >&2
+  echo 'These times are for an optimized build, so run stet test with --thorough.' >&2
   return 1
 }
 
