@@ -129,6 +129,33 @@ test "snap only imagines the loss" {
   expect reply_to("snap AC") == "There's no pole on AC."
 }
 
+// The picture at the top of a reply.
+fn picture_in(reply: Str) -> Str { reply.cut_text("\n\n").0 }
+
+// The rows of the picture that lie between the two letters.
+fn rows_between(reply: Str, upper: Str, lower: Str) -> Text {
+  rows = picture_in(reply).lines()
+  first = rows.find_where(row => row.contains(upper)) else panic("no such letter")
+  last = rows.find_where(row => row.contains(lower)) else panic("no such letter")
+  rows[first + 1..last].join("\n")
+}
+
+test "a snapped pole has a × even when an arrow lies along it" {
+  set_time_limit(120s)
+  (lines, upper, lower, moves) = each(
+    ("new storm 10 4;snap BC", "B", "C", "A↘ B↓ I→ J↘"),
+    ("new storm 9 943;snap HI", "I", "H", "G↗ H↗ I↑"),
+  )
+
+  reply = reply_to("{lines};flex;flex")
+  expect reply.ends_with("This is way 3: {moves}")
+  for mark in moves.replace(" ", "").chars {
+    expect picture_in(reply).count("{mark}") == moves.count("{mark}")
+  }
+
+  expect rows_between(reply, upper, lower).contains("×")
+}
+
 expect reply_to("AC;exact") == "There's no flex to measure."
 
 test "exact says which pole its flex leaves out" {
