@@ -1,4 +1,8 @@
+import random { Rng }
 import ./catalog { kites }
+import ./geometry { all_spans }
+import ./kite { Kite }
+import ./layout { scatter_points }
 import ./rigidity { clearest_flexes, flexes }
 import ./samples { braced, hexagon, span }
 
@@ -37,5 +41,69 @@ test "every joint that moves gets an arrow" {
   for flex in flexes(kite.points, kite.fixed) + clearest_flexes(kite.points, kite.fixed) {
     text = text_of(draw(Frame.new(kite), arrows(flex), none))
     expect text.char_list().count(mark => arrow_marks.has(mark)) == flex.moving_joints().size
+  }
+}
+
+// A kite with no paint, whose points are those of one of the twelve or of a new kite.
+fn any_frame(edit rng: Rng) -> Frame {
+  points = match rng.below(3) {
+    0 => kites[rng.below(kites.size)].points
+    1 => scatter_points(edit rng, 6 + rng.below(7))
+    else => scatter_points(edit rng, 12)
+  }
+
+  fixed = rng.sample(all_spans(points.size), points.size)
+  Frame.new(Kite { name: "", story: "", points, fixed, bundle: [] })
+}
+
+// Most of these aim at the middle of the span, so they crowd it far more than a real flex's would.
+fn any_arrows(edit rng: Rng, frame: Frame, span: Span) -> List<Arrow> {
+  (a, b) = (frame.kite.points[span.from], frame.kite.points[span.to])
+  var shifts = List<Arrow>()
+  for joint, point in frame.kite.points {
+    angle = match rng.below(6) {
+      0 => continue
+      1 => tau * rng.float()
+      else => F64(a.y + b.y - 2 * point.y).atan2(F64(a.x + b.x - 2 * point.x))
+    }
+
+    shifts.push(Arrow { joint, angle, length: 1.0 + 2.0 * rng.float() })
+  }
+
+  shifts
+}
+
+// Each column and row where the mark shows.
+fn places_of(mark: Char, text: Str) -> List<(Int, Int)> {
+  var places = List<(Int, Int)>()
+  for row, line in text.lines() {
+    for column, shown in line.char_list() {
+      if shown == mark { places.push((column, row)) }
+    }
+  }
+
+  places
+}
+
+fn letter_place(joint: Joint, text: Str) -> (Int, Int) {
+  [place] = places_of(letter(joint), text) else panic("each letter shows once")
+  place
+}
+
+fn characters_apart(a: (Int, Int), b: (Int, Int)) -> Int {
+  max((a.0 - b.0).abs(), (a.1 - b.1).abs())
+}
+
+test "whatever the arrows, every letter shows, and a snapped pole has a × along it" (seed: u32) {
+  var rng = random.new(seed)
+  frame = any_frame(edit rng)
+  for lost in all_spans(frame.kite.points.size) {
+    text = text_of(draw(frame, any_arrows(edit rng, frame, lost), lost))
+    for joint in 0..frame.kite.points.size { expect text.count("{letter(joint)}") == 1 }
+
+    pole = line_between(letter_place(lost.from, text), letter_place(lost.to, text))
+    crosses = places_of('×', text)
+    expect not crosses.is_empty()
+    expect crosses.all(cross => pole.any(place => characters_apart(cross, place) <= 1))
   }
 }
