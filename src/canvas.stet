@@ -11,6 +11,9 @@ pub table Ink | style: Str {
   warning     | "0;1;31"
 }
 
+// A character's column and row.
+pub type Place = (Int, Int)
+
 data Cell { mark: Char = ' ', ink: Ink = :blank }
 
 pub type Canvas { columns: Size, cells: List<Cell> }

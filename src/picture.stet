@@ -1,10 +1,11 @@
 // Draws a frame, and arrows for a flex. Only this module uses floats, and it decides nothing.
 import big { Integer }
 import math { tau }
-import ./canvas { Canvas, Ink, line_between }
+import ./canvas { Canvas, Ink, Place, line_between }
 import ./frame { Frame }
 import ./geometry { Joint, Point, Span, letter, ring_radius }
 import ./kite { Painting }
+import ./marks { Shaft, head_places }
 import ./rigidity { Flex }
 
 // There's room around the ring for the longest arrows.
@@ -42,14 +43,23 @@ pub fn draw(frame: Frame, shifts: [Arrow], lost: Span?) -> Canvas {
     }
   }
 
-  if lost is some(pole) { draw_snapped(edit sheet, points, pole) }
-  for arrow in shifts { draw_arrow(edit sheet, points[arrow.joint], arrow) }
-  for joint, point in points {
-    (x, y) = dot_at(point)
-    sheet.put(x / 2, y / 4, letter(joint), :joint)
+  draw_marks(edit sheet, points, shifts, lost)
+  sheet
+}
+
+// Each kind of mark covers those before it: shafts, crosses, heads and then letters.
+fn draw_marks(edit sheet: Canvas, points: [Point], shifts: [Arrow], lost: Span?) {
+  letters = points.map(place_of)
+  shafts = shifts.map(arrow => shaft_from(letters[arrow.joint], arrow))
+  for at, shaft in shafts { draw_shaft(edit sheet, shaft, shifts[at].angle) }
+
+  crosses = cross_places(points, lost).filter(place => not letters.has(place))
+  for (column, row) in crosses { sheet.put(column, row, '×', :warning) }
+  for at, (column, row) in head_places(shafts, crosses, columns, rows) {
+    sheet.put(column, row, shifts[at].mark(), :warning)
   }
 
-  sheet
+  for joint, (column, row) in letters { sheet.put(column, row, letter(joint), :joint) }
 }
 
 fn draw_paper_edge(edit sheet: Canvas) {
@@ -83,30 +93,40 @@ fn draw_pole(edit sheet: Canvas, points: [Point], pole: Span, is_fixed: Bool) {
   }
 }
 
-fn draw_snapped(edit sheet: Canvas, points: [Point], pole: Span) {
+fn cross_places(points: [Point], lost: Span?) -> List<Place> {
+  pole = lost else return []
+  var places = List<Place>()
   for step, (x, y) in dots_along(points, pole) {
-    if step % 6 == 4 { sheet.put(x / 2, y / 4, '×', :warning) }
+    if step % 6 == 4 { places.push((x / 2, y / 4)) }
   }
+
+  places
 }
 
 // A character is about twice as tall as it's wide.
-fn draw_arrow(edit sheet: Canvas, point: Point, arrow: Arrow) {
-  (x, y) = dot_at(point)
+fn shaft_from(tail: Place, arrow: Arrow) -> Shaft {
   tip = (
-    x / 2 + nearest(2.0 * arrow.length * arrow.angle.cos()),
-    y / 4 - nearest(arrow.length * arrow.angle.sin()),
+    tail.0 + nearest(2.0 * arrow.length * arrow.angle.cos()),
+    tail.1 - nearest(arrow.length * arrow.angle.sin()),
   )
 
-  // A steep shaft gets one mark in each row, and a flat one in every other column.
-  for step, (column, row) in line_between(tip, (x / 2, y / 4)) {
-    if step % 2 == 0 or arrow.angle.sin().abs() > 0.75 { sheet.put(column, row, '•', :warning) }
-  }
+  Shaft { tail, tip }
+}
 
-  sheet.put(tip.0, tip.1, arrow.mark(), :warning)
+// A steep shaft gets one mark in each row, and a flat one in every other column.
+fn draw_shaft(edit sheet: Canvas, shaft: Shaft, angle: F64) {
+  for step, (column, row) in line_between(shaft.tip, shaft.tail) {
+    if step % 2 == 0 or angle.sin().abs() > 0.75 { sheet.put(column, row, '•', :warning) }
+  }
 }
 
 fn dots_along(points: [Point], pole: Span) -> List<(Int, Int)> {
   line_between(dot_at(points[pole.from]), dot_at(points[pole.to]))
+}
+
+fn place_of(point: Point) -> Place {
+  (x, y) = dot_at(point)
+  (x / 2, y / 4)
 }
 
 fn dot_at(point: Point) -> (Int, Int) {

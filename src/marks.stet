@@ -1,0 +1,38 @@
+// Finds room for arrowheads in a crowded picture.
+import ./canvas { Place }
+
+// An arrow runs from its joint's letter, at `tail`, to where its head belongs.
+pub data Shaft { tail: Place, tip: Place }
+
+// Where each head goes, on a sheet of this size. It may cover a snapped pole's ×, but not the last.
+pub fn head_places(shafts: [Shaft], crosses: [Place], columns: Int, rows: Int) -> List<Place> {
+  tips = shafts.map(shaft => shaft.tip)
+  kept = if crosses.all(cross => tips.has(cross)) { crosses.first() } else { none }
+  var heads = List<Place>(), taken = crosses + tips
+  for shaft in shafts {
+    head = if shaft.tip == kept { beside_tip(shaft, taken, columns, rows) } else { shaft.tip }
+    heads.push(head)
+    taken.push(head)
+  }
+
+  heads
+}
+
+// The free place that's nearest the tip. On a tie, the arrow gets shorter.
+fn beside_tip(shaft: Shaft, taken: [Place], columns: Int, rows: Int) -> Place {
+  var free = List<Place>()
+  for row in max(shaft.tip.1 - 2, 0)..min(shaft.tip.1 + 3, rows) {
+    for column in max(shaft.tip.0 - 2, 0)..min(shaft.tip.0 + 3, columns) {
+      if not taken.has((column, row)) { free.push((column, row)) }
+    }
+  }
+
+  free.min_by(place => (squared_gap(place, shaft.tip), squared_gap(place, shaft.tail)))
+    else panic("a kite's points are too far apart for their marks to fill so much room")
+}
+
+// A character is about twice as tall as it's wide.
+fn squared_gap(a: Place, b: Place) -> Int {
+  (across, down) = (a.0 - b.0, 2 * (a.1 - b.1))
+  across * across + down * down
+}
