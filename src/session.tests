@@ -156,6 +156,22 @@ test "a snapped pole has a × even when an arrow lies along it" {
   expect rows_between(reply, upper, lower).contains("×")
 }
 
+test "an arrow keeps its head when another mark is in its place" {
+  set_time_limit(120s)
+  (lines, way, moves, letters) = each(
+    ("new storm 12 71;snap CE;flex;flex", 3, "A→ I↗ J↗ K→ L→", "ABCDEFGHIJKL"),
+    ("new calm 11 780;AE;flex;flex;flex", 4, "A↓ B↓ C↓ D↙ E↙ K↘", "ABCDEFGHIJK"),
+  )
+
+  reply = reply_to(lines)
+  expect reply.ends_with("This is way {way}: {moves}")
+  for mark in "→↗↑↖←↙↓↘".chars {
+    expect picture_in(reply).count("{mark}") == moves.count("{mark}")
+  }
+
+  for mark in letters.chars { expect picture_in(reply).count("{mark}") == 1 }
+}
+
 expect reply_to("AC;exact") == "There's no flex to measure."
 
 test "exact says which pole its flex leaves out" {
