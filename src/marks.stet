@@ -4,8 +4,14 @@ import ./canvas { Place }
 // An arrow runs from its joint's letter, at `tail`, to where its head belongs.
 pub data Shaft { tail: Place, tip: Place }
 
+spec fn is_near(a: Place, b: Place) -> Bool { -2 <= a.0 - b.0 <= 2 and -2 <= a.1 - b.1 <= 2 }
+
 // Where each head goes, on a sheet of this size. It may cover a snapped pole's ×, but not the last.
 pub fn head_places(shafts: [Shaft], crosses: [Place], columns: Int, rows: Int) -> List<Place> {
+  claim result.size == shafts.size
+  claim every at, head in result { is_near(head, shafts[at].tip) and not result[..at].has(head) }
+  claim crosses.is_empty() or any cross in crosses { not result.has(cross) }
+
   tips = shafts.map(shaft => shaft.tip)
   kept = if crosses.all(cross => tips.has(cross)) { crosses.first() } else { none }
   var heads = List<Place>(), taken = crosses + tips

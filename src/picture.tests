@@ -107,3 +107,20 @@ test "whatever the arrows, every letter shows, and a snapped pole has a × along
     expect crosses.all(cross => pole.any(place => characters_apart(cross, place) <= 1))
   }
 }
+
+test "whatever the arrows, each has a head of its own, near where it ends" (seed: u32) {
+  var rng = random.new(seed)
+  frame = any_frame(edit rng)
+  for span in all_spans(frame.kite.points.size) {
+    shifts = any_arrows(edit rng, frame, span)
+    text = text_of(draw(frame, shifts, if rng.below(2) == 0 { span } else { none }))
+    for mark in arrow_marks {
+      expect text.count("{mark}") == shifts.count(arrow => arrow.mark() == mark)
+    }
+
+    for arrow in shifts {
+      tip = shaft_from(letter_place(arrow.joint, text), arrow).tip
+      expect places_of(arrow.mark(), text).any(head => characters_apart(head, tip) <= 2)
+    }
+  }
+}
