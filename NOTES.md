@@ -17,7 +17,8 @@
 9. Making a kite never changes another kite, its braces or its undo steps.
 10. Painting never changes a pole, a brace, the bundle or another kite.
 11. A refused painting changes nothing, and `undo` takes an accepted one back exactly.
-12. Every picture shows each point's letter, and a × along the pole if one is snapped.
+12. Every picture shows each point's letter, a head of its own for each arrow that the words list,
+    and a × along the pole if one is snapped.
 
 ## Other rules that a player would notice
 - The pole that a storm takes may be a fixed pole or a brace.
@@ -34,8 +35,8 @@
   the refusal says which came before it.
 - The "ways" that a frame can shift are independent ones, and any mix of them is a flex too. They're
   shown with one part of the frame held still.
-- A × may cover an arrow's shaft, and a head may cover a ×. A head that would cover the last × moves
-  to the nearest free character.
+- A × or a head may cover an arrow's shaft, and a head may cover a ×. A head that would cover the last
+  ×, a letter or an earlier joint's head moves to the nearest free character, at most two away.
 - After `snap`, `flex` goes around the ways to shift without that pole. But on a stiff storm kite that
   isn't ready, it goes on to the next pole that the kite can't lose, or to the first if the snapped
   pole isn't one of them.

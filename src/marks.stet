@@ -7,16 +7,26 @@ pub data Shaft { tail: Place, tip: Place }
 spec fn is_near(a: Place, b: Place) -> Bool { -2 <= a.0 - b.0 <= 2 and -2 <= a.1 - b.1 <= 2 }
 
 // Where each head goes, on a sheet of this size. It may cover a snapped pole's ×, but not the last.
-pub fn head_places(shafts: [Shaft], crosses: [Place], columns: Int, rows: Int) -> List<Place> {
+pub fn head_places(
+  shafts: [Shaft],
+  letters: [Place],
+  crosses: [Place],
+  columns: Int,
+  rows: Int,
+) -> List<Place> {
   claim result.size == shafts.size
   claim every at, head in result { is_near(head, shafts[at].tip) and not result[..at].has(head) }
+  claim every head in result { not letters.has(head) }
   claim crosses.is_empty() or any cross in crosses { not result.has(cross) }
 
   tips = shafts.map(shaft => shaft.tip)
-  kept = if crosses.all(cross => tips.has(cross)) { crosses.first() } else { none }
-  var heads = List<Place>(), taken = crosses + tips
+  kept: Place? = crosses.first_where(cross => not tips.has(cross)) else crosses.first()
+  var heads = List<Place>(), taken = letters + crosses + tips
   for shaft in shafts {
-    head = if shaft.tip == kept { beside_tip(shaft, taken, columns, rows) } else { shaft.tip }
+    invariant if kept is some(cross) { taken.has(cross) and not heads.has(cross) }
+
+    is_blocked = letters.has(shaft.tip) or heads.has(shaft.tip) or shaft.tip == kept
+    head = if is_blocked { beside_tip(shaft, taken, columns, rows) } else { shaft.tip }
     heads.push(head)
     taken.push(head)
   }
@@ -26,6 +36,8 @@ pub fn head_places(shafts: [Shaft], crosses: [Place], columns: Int, rows: Int) -
 
 // The free place that's nearest the tip. On a tie, the arrow gets shorter.
 fn beside_tip(shaft: Shaft, taken: [Place], columns: Int, rows: Int) -> Place {
+  claim is_near(result, shaft.tip) and not taken.has(result)
+
   var free = List<Place>()
   for row in max(shaft.tip.1 - 2, 0)..min(shaft.tip.1 + 3, rows) {
     for column in max(shaft.tip.0 - 2, 0)..min(shaft.tip.0 + 3, columns) {

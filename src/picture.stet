@@ -55,7 +55,7 @@ fn draw_marks(edit sheet: Canvas, points: [Point], shifts: [Arrow], lost: Span?)
 
   crosses = cross_places(points, lost).filter(place => not letters.has(place))
   for (column, row) in crosses { sheet.put(column, row, '×', :warning) }
-  for at, (column, row) in head_places(shafts, crosses, columns, rows) {
+  for at, (column, row) in head_places(shafts, letters, crosses, columns, rows) {
     sheet.put(column, row, shifts[at].mark(), :warning)
   }
 
