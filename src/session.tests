@@ -405,6 +405,49 @@ test "a painting is drawn, and is in the way like any other" {
   expect reply_to("paint sun 0 30 9;hint") == "You can finish from here. Try BD."
 }
 
+// The line that's just above the spares, which is blank if every name is in the picture.
+fn line_above_spares(reply: Str) -> Text {
+  rows = reply.lines()
+  rows[(rows.find_where(row => row.starts_with("Spares:")) else panic("no spares")) - 1]
+}
+
+test "a name that an arrow would cut is listed, until there's room for it" {
+  owl = "kite 3;paint owl 36 -30 9"
+  (lines, row, left_out) = each(
+    (owl, "░░←░• •⢀C", "owl"),
+    ("kite 3;paint z 36 -30 9", "░░←░• •⢀C", "z"),
+    ("{owl};AE", "░owl░", ""),
+    ("{owl};AE;undo", "░░←░• •⢀C", "owl"),
+    ("new storm 7 111;CE", ".⡰⠁      ░↘░░░             ⠈⢢  .", "fish"),
+    ("new storm 7 111;CE;undo", "░fish", ""),
+    ("kite 5;BG;flex", ".⢀⠔⠁  ░░↓░░░        ░eye░░  ⠑⢄ .", "eye"),
+  )
+
+  check_names(reply_to(lines), row, left_out)
+}
+
+test "a name that would run into a pole or an older name is listed" {
+  two = "paint butterfly 12 0 9;paint sunflower 31 0 9"
+  four = "paint butterfly 10 24 9;paint heart 31 0 9;paint crane 12 0 9;paint sunflower -12 0 9"
+  (lines, row, left_out) = each(
+    ("kite 9;paint sunflower -18 0 9", ".       ⠑⢄  ░░░░░░bird░      ⢑⢔⠁", "sunflower"),
+    ("AC;paint butterfly 10 0 9", "D⠁                 ⢐░░░░░             ⢑B", "butterfly"),
+    (two, "D⠁                 butterfly░░░░      ⢑B", "sunflower"),
+    ("{two};AC", "D⠁                 ⢐ ░░░░sunflower    ⢑B", "butterfly"),
+    (four, "D⠁            ░░░░░  crane heart      ⢑B", "sunflower"),
+    ("{four};AC", "D⠁            ░░░░░⢐ crane heart      ⢑B", "sunflower butterfly"),
+    ("{four};AC;reset", "D⠁                                    ⢑B", ""),
+  )
+
+  check_names(reply_to(lines), row, left_out)
+}
+
+fn check_names(reply: Str, row: Str, left_out: Str) {
+  expect picture_in(reply).contains(row)
+  expect line_above_spares(reply)
+    == if left_out.is_empty() { "" } else { "Not named in the picture: {left_out}" }
+}
+
 test "a raised kite can be painted again, and each painting is one step to undo" {
   both = "{heart};AC;PAINT Bee, -22, +14, 09"
   reply = reply_to(both)
