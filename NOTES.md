@@ -19,6 +19,7 @@
 11. A refused painting changes nothing, and `undo` takes an accepted one back exactly.
 12. Every picture shows each point's letter, a head of its own for each arrow that the words list,
     and a × along the pole if one is snapped.
+13. Every painting's name is either whole in the picture or listed under it, and never both.
 
 ## Other rules that a player would notice
 - The pole that a storm takes may be a fixed pole or a brace.
@@ -76,5 +77,11 @@
 - Each painting is one step to undo. `reset` takes off the player's paintings and braces as one step,
   or as no step if there are none.
 - A brace that would cross several paintings is told of the oldest, and the kite's own come first.
-- A name that's wider than its painting sticks out, where a pole or a later painting may cover part
-  of it.
+- A name is drawn across the middle of its painting, and may stick out over any shading and the ring's
+  dots. Names are placed last, oldest first, and the kite's own before the player's.
+- A name is left out if it would cover a pole, a ×, a shaft, a head or a point's letter, or overlap a
+  name that's been drawn, or join one on its row. Its painting is still shaded, and each picture is
+  worked out afresh.
+- The names that were left out are listed just above "Spares:", in `plan`'s order, and wrapped like
+  the lists of `spans`. There's one for each painting, even if two are alike. With none, there's no
+  such line.

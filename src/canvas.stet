@@ -31,6 +31,12 @@ pub fn Canvas.put(edit self, column: Int, row: Int, mark: Char, ink: Ink) {
   @cells[row * @columns + column] = Cell { mark, ink }
 }
 
+pub fn Canvas.ink_at(self, column: Int, row: Int) -> Ink {
+  require 0 <= column < @columns
+
+  @cells[row * @columns + column].ink
+}
+
 // Adds a dot to those that its character already has. It replaces any other kind of mark.
 pub fn Canvas.dot(edit self, x: Int, y: Int, ink: Ink) {
   code = Int(@cells[y / 4 * @columns + x / 2].mark)

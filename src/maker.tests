@@ -45,7 +45,7 @@ test "a new kite's first picture shows every letter, name and arrow" {
   set_time_limit(120s)
   frame = Frame.new(make(designs_with(each(2, 3))[each(0..14)]))
   shifts = picture.arrows(Scene.of(frame, Focus {}).ways[0])
-  text = picture.draw(frame, shifts, none).lines(false).join("\n")
+  text = picture.draw(frame, shifts, none).sheet.lines(false).join("\n")
   for joint in 0..frame.kite.points.size { expect text.count("{letter(joint)}") == 1 }
   for painting in frame.kite.paintings { expect text.contains(painting.name) }
   for arrow in shifts {
@@ -57,7 +57,7 @@ test "a new kite's first picture shows every letter, name and arrow" {
 test "a new kite's picture is in one piece" {
   (point_count, pattern) = each((6, 9365), (6, 892_384), (8, 158_222))
   frame = Frame.new(make(Design { weather: :calm, point_count, pattern }))
-  expect not picture.draw(frame, [], none).lines(false).has("")
+  expect not picture.draw(frame, [], none).sheet.lines(false).has("")
 }
 
 fn all_frames(kite: Kite) -> List<Frame> { every_frame(Frame.new(kite), kite.clear_spans()) }

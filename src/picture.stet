@@ -3,7 +3,7 @@ import big { Integer }
 import math { tau }
 import ./canvas { Canvas, Ink, Place, line_between }
 import ./frame { Frame }
-import ./geometry { Joint, Point, Span, letter, ring_radius }
+import ./geometry { Disc, Joint, Point, Span, letter, ring_radius }
 import ./kite { Painting }
 import ./marks { Shaft, head_places }
 import ./rigidity { Flex }
@@ -31,12 +31,15 @@ pub fn arrows(flex: Flex) -> List<Arrow> {
   })
 }
 
+// `unnamed` are the paintings whose names there was no room for.
+pub data Picture { sheet: Canvas, unnamed: List<Painting> }
+
 // `lost` is a pole to draw as snapped.
-pub fn draw(frame: Frame, shifts: [Arrow], lost: Span?) -> Canvas {
+pub fn draw(frame: Frame, shifts: [Arrow], lost: Span?) -> Picture {
   var sheet = Canvas.new(columns, rows)
   points = frame.kite.points
   draw_paper_edge(edit sheet)
-  for painting in frame.kite.paintings { draw_painting(edit sheet, painting) }
+  for painting in frame.kite.paintings { draw_shading(edit sheet, painting.disc) }
   for pole in frame.poles() {
     if pole != lost {
       draw_pole(edit sheet, points, pole, frame.kite.fixed.has(pole))
@@ -44,7 +47,8 @@ pub fn draw(frame: Frame, shifts: [Arrow], lost: Span?) -> Canvas {
   }
 
   draw_marks(edit sheet, points, shifts, lost)
-  sheet
+  unnamed = draw_names(edit sheet, frame.kite.paintings)
+  Picture { sheet, unnamed }
 }
 
 // Each kind of mark covers those before it: shafts, crosses, heads and then letters.
@@ -71,18 +75,42 @@ fn draw_paper_edge(edit sheet: Canvas) {
   }
 }
 
-fn draw_painting(edit sheet: Canvas, painting: Painting) {
-  (x, y) = dot_at(painting.disc.center)
-  radius = F64(painting.disc.radius) * dots_per_hand
+fn draw_shading(edit sheet: Canvas, disc: Disc) {
+  (x, y) = dot_at(disc.center)
+  radius = F64(disc.radius) * dots_per_hand
   for row in 0..rows {
     for column in 0..columns {
       distance = (F64(2 * column - x) + 0.5).hypot(F64(4 * row - y) + 1.5)
       if distance <= radius { sheet.put(column, row, '░', :paint) }
     }
   }
+}
 
-  name = painting.name.char_list()
-  for i, mark in name { sheet.put((x + 1 - name.size) / 2 + i, y / 4, mark, :paint) }
+// Draws each name whole or not at all, and returns the paintings that go without. This has to come
+// last, so that nothing covers a name.
+fn draw_names(edit sheet: Canvas, paintings: [Painting]) -> List<Painting> {
+  var unnamed = List<Painting>(), reserved = Set<Place>()
+  for painting in paintings {
+    name = painting.name.char_list()
+    (x, y) = dot_at(painting.disc.center)
+    (start, row) = ((x + 1 - name.size) / 2, y / 4)
+    places = List.filled_by(name.size, i => (start + i, row))
+    if not places.all(place => is_background(sheet, place) and not reserved.has(place)) {
+      unnamed.push(painting)
+      continue
+    }
+
+    for i, mark in name { sheet.put(start + i, row, mark, :paint) }
+
+    // A character on each side keeps the next name from joining this one.
+    for column in start - 1..=start + name.size { reserved.add((column, row)) }
+  }
+
+  unnamed
+}
+
+fn is_background(sheet: Canvas, place: Place) -> Bool {
+  sheet.ink_at(place.0, place.1) is :blank | :paper | :paint
 }
 
 // A fixed pole is solid, and a brace is dashed.

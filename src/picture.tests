@@ -6,7 +6,7 @@ import ./layout { scatter_points }
 import ./rigidity { clearest_flexes, flexes }
 import ./samples { braced, hexagon, span }
 
-fn text_of(sheet: Canvas) -> Text { sheet.lines(false).join("\n") }
+fn text_of(drawn: Picture) -> Text { drawn.sheet.lines(false).join("\n") }
 
 test "arrows point the way that the joints move" {
   diamond = kites[0]

@@ -3,7 +3,7 @@ import unicode/wrapping
 import ./brush { Obstacle }
 import ./frame { Frame, Refusal }
 import ./geometry { Point, Span, all_spans, letter }
-import ./kite { Kite }
+import ./kite { Kite, Painting }
 import ./picture { Arrow }
 import ./rigidity { Flex }
 import ./scene { Scene }
@@ -28,8 +28,10 @@ pub fn introduction(kite: Kite, number: Int, count: Int) -> Text {
 
 pub fn view(frame: Frame, scene: Scene, has_color: Bool) -> Text {
   shifts: List<Arrow> = if scene.flex() is some(flex) { picture.arrows(flex) } else { [] }
-  var lines = picture.draw(frame, shifts, scene.lost).lines(has_color)
+  drawn = picture.draw(frame, shifts, scene.lost)
+  var lines = drawn.sheet.lines(has_color)
   lines.push("")
+  if not drawn.unnamed.is_empty() { lines.push(paragraph(unnamed_line(drawn.unnamed))) }
   lines.push(bundle_line(frame))
   lines.push(paragraph(verdict_line(frame, scene)))
   if not shifts.is_empty() or scene.lost is not none {
@@ -41,6 +43,11 @@ pub fn view(frame: Frame, scene: Scene, has_color: Bool) -> Text {
   }
 
   lines.join("\n")
+}
+
+fn unnamed_line(paintings: [Painting]) -> Text {
+  in_order = paintings.sorted_by(painting => painting.left_to_right())
+  "Not named in the picture: {in_order.map(painting => painting.name).join(" ")}"
 }
 
 fn bundle_line(frame: Frame) -> Text {

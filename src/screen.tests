@@ -1,7 +1,7 @@
 import random { Rng }
 import ./catalog { kites }
 import ./geometry { Disc }
-import ./kite { Painting, ring_place }
+import ./kite { ring_place }
 import ./samples { hexagon }
 import ./scene { Focus }
 
@@ -20,6 +20,21 @@ test "a plan's fixed poles are sorted and wrapped" {
   expect plan(Kite { ..hexagon(), points, fixed: all_spans(8).reversed() }).lines()[10..12] == [
     "Fixed poles: AB AC AD AE AF AG AH BC BD BE BF BG BH CD CE CF CG CH DE DF DG DH",
     "EF EG EH FG FH GH",
+  ]
+}
+
+test "a long list of names that were left out is wrapped" {
+  paintings = List.filled_by(9, i => Painting {
+    name: "butterfly",
+    disc: Disc { center: Point { x: i, y: 0 }, radius: 9 },
+  })
+
+  frame = Frame.new(Kite { ..kites[0], paintings })
+  expect view(frame, Scene.of(frame, Focus {}), false).lines().last_items(6)[..4] == [
+    "",
+    "Not named in the picture: butterfly butterfly butterfly butterfly butterfly",
+    "butterfly butterfly butterfly",
+    "Spares: 130",
   ]
 }
 
