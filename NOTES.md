@@ -1,8 +1,7 @@
 # Notes
 
 ## Open questions about the spec
-- **May a player paint over a kite's last answer?** Not here, since rule 6 and SPEC.md say that every
-  kite can be braced. So on a kite with one answer, trying the brush can give away where its braces go.
+None.
 
 ## Rules that must always hold
 1. A frame is called stiff only if none of its joints can shift, with no rounding in the verdict.
@@ -10,10 +9,11 @@
 3. A storm kite is ready only if it stays stiff whichever one pole it loses.
 4. Each spare is used at most once, and only on a span that it's long enough for.
 5. No pole crosses a painted area.
-6. Every kite can be braced from its bundle.
+6. Every kite can be braced from its bundle. So a player may not paint over a kite's last answer, even
+   though the refusal can give a brace away.
 7. Every new kite keeps rules 1 to 6, and has exactly one answer, which uses every spare.
 8. The same weather, points and pattern always give the same kite, whatever was played before, and
-   every allowed choice gives one.
+   in every version. Every allowed choice gives one within five seconds.
 9. Making a kite never changes another kite, its braces or its undo steps.
 10. Painting never changes a pole, a brace, the bundle or another kite.
 11. A refused painting changes nothing, and `undo` takes an accepted one back exactly.
@@ -52,8 +52,8 @@
 - It can't be solved by counting: some wrong way of lashing its whole bundle also gives every point
   two poles, or three in a storm.
 - Patterns differ in their points, fixed poles, paint and bundle, though a rare repeat is allowed.
-  Their pictures are as readable as the twelve's. A kite usually comes within a second, and always
-  within five.
+  Their pictures are as readable as the twelve's. A kite usually comes within a second, and
+  `new storm 12 545`, one of the slowest, within two.
 - A new kite's fixed poles are in one piece, with at most two gaps in the rim, and paint may close
   off a gap. It has at least as many spans within reach as points, less two.
 - A new kite joins the end of the list, and every count includes it. Asking for one that's listed
