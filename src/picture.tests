@@ -1,7 +1,7 @@
 import random { Rng }
 import ./catalog { kites }
-import ./geometry { all_spans }
-import ./kite { Kite }
+import ./geometry { all_spans, length_needed }
+import ./kite { Kite, ring_place }
 import ./layout { scatter_points }
 import ./rigidity { clearest_flexes, flexes }
 import ./samples { braced, hexagon, span }
@@ -105,6 +105,18 @@ test "whatever the arrows, every letter shows, and a snapped pole has a × along
     crosses = places_of('×', text)
     expect not crosses.is_empty()
     expect crosses.all(cross => pole.any(place => characters_apart(cross, place) <= 1))
+  }
+}
+
+// A kite's points are at least 26 hands apart.
+test "every pole that a kite could have gets a × where no letter could be" {
+  ring = List.filled_by(36, i => ring_place(i))
+  for a in ring {
+    for b in ring.filter(point => length_needed(a, point) >= 26) {
+      others = ring.filter(point => min(length_needed(a, point), length_needed(b, point)) >= 26)
+      letters = [place_of(a), place_of(b)] + others.map(place_of)
+      expect cross_places([a, b], span("AB")).any(cross => not letters.has(cross))
+    }
   }
 }
 

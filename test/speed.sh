@@ -19,9 +19,27 @@ play_within() {
 # This pattern takes 3,477 drafts, where most of its kind take a few hundred.
 printf 'new storm 12 545\nplan\n' > moves
 play_within 2
-grep -qF 'Fixed poles: AB AL BC CD CE DF EF EG EH FG FI GH IJ IK JK KL' out
-grep -qF 'Paint: owl at (-35, 28), radius 13' out
-grep -qF 'Bundle: 30 30 60 70 75 80' out
+cat > plan <<'END'
+Storm 12 545, for a storm.
+Places are in hands, right and up from the middle.
+  A at (0, 65)
+  B at (39, 52)
+  C at (60, 25)
+  D at (65, 0)
+  E at (60, -25)
+  F at (39, -52)
+  G at (16, -63)
+  H at (-16, -63)
+  I at (-39, -52)
+  J at (-63, -16)
+  K at (-63, 16)
+  L at (-39, 52)
+Fixed poles: AB AL BC CD CE DF EF EG EH FG FI GH IJ IK JK KL
+Paint: owl at (-35, 28), radius 13
+Bundle: 30 30 60 70 75 80
+
+END
+tail -n 18 out | diff plan -
 
 # Not every pattern can be timed. But a kite's time goes by its drafts, each of which has the same
 # chance, so the unluckiest of a million patterns takes about 14 times the average. This allows for
