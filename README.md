@@ -44,6 +44,17 @@ joins the end of the list until the game ends. A bare `new` takes the next patte
 Each has exactly one answer, and where the picture is crowded, `plan` lists its points, poles, paint
 and bundle.
 
+A kite should come within five seconds. These times were measured in January 2027, from starting the
+program to its end, on patterns spread evenly from 1 to 999999, with four runs at once on four cores.
+
+| Kites | Patterns timed | Median | Slowest |
+|-|-|-|-|
+| Storm, 12 points | 50,000, which is 5% | 0.07 s | 1.1 s, for patterns 545 and 690145 |
+| Storm, 6 to 11 points | 5,000 of each size | up to 0.04 s | 0.5 s |
+| Calm, 6 to 12 points | 5,000 of each size | up to 0.04 s | 0.3 s |
+
+A pattern is given up after 10,000 drafts, which take about 3 s for a storm kite of 12 points.
+
 ## Painting
 
 `paint heart 20 0 12` adds a round painting named heart, with its center at (20, 0), measured as in
@@ -55,11 +66,15 @@ You can paint any kite, raised or not, as often as there's room. Each painting i
 A painting must lie inside the ring, and touch neither the ring, another painting nor a pole. It must
 also leave some way to brace the kite from its bundle, so The Diamond can't be painted in the middle.
 
+A painting's name is drawn whole or not at all. If a pole, an arrow or another mark or name is in its
+way, it's listed under the picture after "Not named in the picture:", and comes back when there's room.
+
 ## How sure it is
 
 The proofs cover any kite and any position, and not just the twelve kites here. They're about what
-the program works out, and stop before that's put into words and pictures. They don't show that a
-reply always comes: that the game never crashes or hangs is only tested.
+the program works out and, but for where arrowheads go, stop before that's put into words and
+pictures. They don't show that a reply always comes: that the game never crashes or hangs is only
+tested.
 
 Below, a kite is *ready* when it can be raised, and an *answer* is a set of braces from its bundle
 that makes it ready.
@@ -109,6 +124,11 @@ that makes it ready.
 - A choice that's listed goes back to its kite. Any other adds one, which depends on nothing but its
   weather, points and pattern.
 
+**Proved of arrowheads**
+- Each head is given a character of its own, at most two from its arrow's tip. None is given a letter's,
+  and they never take every × of a snapped pole. Finding the tips, letters and crosses, and drawing them
+  all, is only tested. So is that there's always room, without which the program would stop.
+
 **Checked on every new kite.** Kites are drafted at random until one passes a check. It's proved that
 one which passes:
 - has the weather and number of points that were asked for;
@@ -134,9 +154,9 @@ one which passes:
   braces when you look at it, or leave it by `kite` or `next`.
 - That `plan` prints the kite as it was handed out, and that `reset` goes back to that.
 - That every allowed choice gives a kite, and soon. A pattern whose first 10,000 drafts all fail gets
-  the frame of pattern 1, which is made in the tests for each weather and size. The slowest kind,
-  a storm kite of 12 points, typically takes under half a second, but a rare one takes several
-  seconds, and one has taken over six (see REVIEWS.md).
+  the frame of pattern 1, which is made in the tests for each weather and size. Not every pattern has
+  been timed, so test/speed.sh has 35 kites of each kind come within the five seconds that one is
+  allowed. It needs the optimized build from `stet test --thorough --scripts`.
 - That patterns differ, that their pictures are readable, and that a later version makes the same
   kites. These are tried on a sample.
 - Which pattern a bare `new` takes.
@@ -146,5 +166,8 @@ one which passes:
 - That a hint comes at all. The search is run from every position of all twelve kites, and compared
   with trying every set of braces. The whole hint is, too, on eight of them. Kites that a player has
   painted are tried on a sample.
+- That a picture shows every letter, a head for each arrow and a × on a snapped pole, and that each
+  name is either whole or listed. These are tried on crowded pictures that are made at random, and
+  the names are compared with a simple model.
 - Putting verdicts, flexes, hints, plans and lists into words and pictures. The picture is rounded
   to characters, so its arrows are approximate. The numbers from `exact` aren't.
