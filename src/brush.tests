@@ -1,12 +1,7 @@
 import random
 import ./catalog { kites }
-import ./geometry { Length }
-import ./samples { braced, every_frame, span, spans }
+import ./samples { braced, every_frame, span, spans, spot }
 import ./verdict { judge }
-
-fn spot(x: Coordinate, y: Coordinate, radius: Length, name: Str = "dot") -> Painting {
-  Painting { name, disc: Disc { center: Point { x, y }, radius } }
-}
 
 fn diamond(braces: Str = "") -> Frame { braced(kites[0], braces) }
 

@@ -1,6 +1,6 @@
 import ./catalog { kites }
-import ./geometry { Coordinate, Length, Point }
-import ./samples { answers, braced, span, spans }
+import ./geometry { Length }
+import ./samples { answers, braced, span, spans, spot }
 import ./verdict { without }
 
 fn is_fair_with(kite: Kite, braces: Str) -> Bool { is_fair(braced(kite, braces)) }
@@ -30,25 +30,24 @@ test "it needs the right number of spares, and a fixed pole at each point, none 
   expect not is_well_built(Kite { ..kite, fixed: spans(each("AB CD DE", "AB CD EF CD")) })
 }
 
-fn spot(x: Coordinate, y: Coordinate, radius: Length) -> Painting {
-  Painting { name: "spot", disc: Disc { center: Point { x, y }, radius } }
-}
-
 // The only fixed pole runs straight down the middle.
-fn can_paint(paintings: List<Painting>) -> Bool {
+fn is_well_painted_with(paintings: List<Painting>) -> Bool {
   is_well_painted(Kite { ..kites[7], fixed: spans("AD"), paintings })
 }
 
 test "it needs one to three named paintings, of radius 9 or more" {
   spots: List<Painting> = [spot(20, 20, 9), spot(20, -20, 9), spot(-20, 20, 9), spot(-20, -20, 9)]
-  for count in 0..=4 { expect can_paint(spots[..count]) == (1 <= count <= 3) }
-  expect not can_paint([spot(20, 0, 8)])
-  expect not can_paint([Painting { ..spots[0], name: "" }])
+  for count in 0..=4 {
+    expect is_well_painted_with(spots[..count]) == (1 <= count <= 3)
+  }
+
+  expect not is_well_painted_with([spot(20, 0, 8)])
+  expect not is_well_painted_with([Painting { ..spots[0], name: "" }])
 }
 
 test "paint may come near the ring, a pole or other paint, but not touch it" {
   gap = each(0, 1)
-  expect can_paint([spot(56 - gap, 0, 9)]) == (gap == 1)
-  expect can_paint([spot(9 + gap, 0, 9)]) == (gap == 1)
-  expect can_paint([spot(20, 0, 9), spot(20, 19 + gap, 10)]) == (gap == 1)
+  expect is_well_painted_with([spot(56 - gap, 0, 9)]) == (gap == 1)
+  expect is_well_painted_with([spot(9 + gap, 0, 9)]) == (gap == 1)
+  expect is_well_painted_with([spot(20, 0, 9), spot(20, 19 + gap, 10)]) == (gap == 1)
 }

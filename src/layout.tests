@@ -1,6 +1,6 @@
 import ./catalog { kites }
 import ./design { PointCount }
-import ./samples { hexagon, span, spans }
+import ./samples { hexagon, span, spans, spot }
 
 test "points go clockwise around the ring, 26 hands or more apart" (seed: u32, count: PointCount) {
   var rng = random.new(seed)
@@ -29,8 +29,5 @@ test "a painting blocks its span, and no span is within a hand of its edge" (see
 // The Diamond's D is at (-65, 0), and moves down and to the right.
 test "a name is in the way only if it's close, and ahead of the arrow" {
   (x, y, is_shown) = each((-50, -15, false), (-50, 15, true), (-35, -30, true))
-  paintings: List<Painting> = [
-    Painting { name: "owl", disc: Disc { center: Point { x, y }, radius: 9 } },
-  ]
-  expect shows_its_names(Kite { ..kites[0], paintings }) == is_shown
+  expect shows_its_names(Kite { ..kites[0], paintings: [spot(x, y, 9, "owl")] }) == is_shown
 }

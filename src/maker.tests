@@ -3,7 +3,7 @@ import sha256
 import ./design { Pattern }
 import ./geometry { letter }
 import ./kite { Weather }
-import ./picture
+import ./picture { heads_in, heads_of, text_of }
 import ./samples { every_frame }
 import ./scene { Focus, Scene }
 import ./screen
@@ -45,12 +45,10 @@ test "a new kite's first picture shows every letter, name and arrow" {
   set_time_limit(120s)
   frame = Frame.new(make(designs_with(each(2, 3))[each(0..14)]))
   shifts = picture.arrows(Scene.of(frame, Focus {}).ways[0])
-  text = picture.draw(frame, shifts, none).sheet.lines(false).join("\n")
+  text = text_of(picture.draw(frame, shifts, none))
   for joint in 0..frame.kite.points.size { expect text.count("{letter(joint)}") == 1 }
   for painting in frame.kite.paintings { expect text.contains(painting.name) }
-  for arrow in shifts {
-    expect text.count("{arrow.mark()}") == shifts.count(other => other.mark() == arrow.mark())
-  }
+  expect heads_in(text) == heads_of(shifts)
 }
 
 // These once came out in two pieces, with a blank row between them.

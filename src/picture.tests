@@ -6,7 +6,15 @@ import ./layout { scatter_points }
 import ./rigidity { clearest_flexes, flexes }
 import ./samples { braced, hexagon, span }
 
-fn text_of(drawn: Picture) -> Text { drawn.sheet.lines(false).join("\n") }
+pub fn text_of(drawn: Picture) -> Text { drawn.sheet.lines(false).join("\n") }
+
+// The arrowheads in a picture or a sentence, sorted so that two lists of them can be compared.
+pub fn heads_in(text: Str) -> List<Char> {
+  heads = "→↗↑↖←↙↓↘".char_list()
+  text.char_list().filter(mark => heads.has(mark)).sorted()
+}
+
+pub fn heads_of(arrows: [Arrow]) -> List<Char> { arrows.map(arrow => arrow.mark()).sorted() }
 
 test "arrows point the way that the joints move" {
   diamond = kites[0]
@@ -40,7 +48,7 @@ test "every joint that moves gets an arrow" {
   kite = kites[each(0..kites.size)]
   for flex in flexes(kite.points, kite.fixed) + clearest_flexes(kite.points, kite.fixed) {
     text = text_of(draw(Frame.new(kite), arrows(flex), none))
-    expect text.char_list().count(mark => arrow_marks.has(mark)) == flex.moving_joints().size
+    expect heads_in(text).size == flex.moving_joints().size
   }
 }
 
@@ -126,10 +134,7 @@ test "whatever the arrows, each has a head of its own, near where it ends" (seed
   for span in all_spans(frame.kite.points.size) {
     shifts = any_arrows(edit rng, frame, span)
     text = text_of(draw(frame, shifts, if rng.below(2) == 0 { span } else { none }))
-    for mark in arrow_marks {
-      expect text.count("{mark}") == shifts.count(arrow => arrow.mark() == mark)
-    }
-
+    expect heads_in(text) == heads_of(shifts)
     for arrow in shifts {
       tip = shaft_from(letter_place(arrow.joint, text), arrow).tip
       expect places_of(arrow.mark(), text).any(head => characters_apart(head, tip) <= 2)

@@ -2,12 +2,11 @@ import random { Rng }
 import ./catalog { kites }
 import ./geometry { Disc }
 import ./kite { ring_place }
-import ./samples { hexagon }
+import ./samples { hexagon, spot }
 import ./scene { Focus }
 
 test "a plan's paintings go from left to right, the higher first on a tie" {
-  centers: List<Point> = [Point { x: 0, y: -20 }, Point { x: 0, y: 20 }, Point { x: -20, y: -30 }]
-  paintings = centers.map(center => Painting { name: "dot", disc: Disc { center, radius: 9 } })
+  paintings: List<Painting> = [spot(0, -20, 9), spot(0, 20, 9), spot(-20, -30, 9)]
   expect plan(Kite { ..hexagon(), paintings }).lines().filter(row => row.starts_with("Paint")) == [
     "Paint: dot at (-20, -30), radius 9",
     "Paint: dot at (0, 20), radius 9",
@@ -24,11 +23,7 @@ test "a plan's fixed poles are sorted and wrapped" {
 }
 
 test "a long list of names that were left out is wrapped" {
-  paintings = List.filled_by(9, i => Painting {
-    name: "butterfly",
-    disc: Disc { center: Point { x: i, y: 0 }, radius: 9 },
-  })
-
+  paintings = List.filled_by(9, i => spot(i, 0, 9, "butterfly"))
   frame = Frame.new(Kite { ..kites[0], paintings })
   expect view(frame, Scene.of(frame, Focus {}), false).lines().last_items(6)[..4] == [
     "",

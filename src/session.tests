@@ -1,5 +1,6 @@
 import big { Integer }
 import ./geometry { Point, all_spans }
+import ./picture { heads_in }
 import ./samples { answers, spans }
 
 // The reply to the last of these lines, which have semicolons between them.
@@ -140,19 +141,22 @@ fn rows_between(reply: Str, upper: Str, lower: Str) -> Text {
   rows[first + 1..last].join("\n")
 }
 
+// The picture has a head for each of the arrows that are listed, and each of the letters once.
+fn check_marks(reply: Str, listed: Str, letters: Str) {
+  expect heads_in(picture_in(reply)) == heads_in(listed)
+  for mark in letters.chars { expect picture_in(reply).count("{mark}") == 1 }
+}
+
 test "a snapped pole has a × even when an arrow lies along it" {
   set_time_limit(120s)
-  (lines, upper, lower, moves) = each(
-    ("new storm 10 4;snap BC", "B", "C", "A↘ B↓ I→ J↘"),
-    ("new storm 9 943;snap HI", "I", "H", "G↗ H↗ I↑"),
+  (lines, upper, lower, moves, letters) = each(
+    ("new storm 10 4;snap BC", "B", "C", "A↘ B↓ I→ J↘", "ABCDEFGHIJ"),
+    ("new storm 9 943;snap HI", "I", "H", "G↗ H↗ I↑", "ABCDEFGHI"),
   )
 
   reply = reply_to("{lines};flex;flex")
   expect reply.ends_with("This is way 3: {moves}")
-  for mark in moves.replace(" ", "").chars {
-    expect picture_in(reply).count("{mark}") == moves.count("{mark}")
-  }
-
+  check_marks(reply, moves, letters)
   expect rows_between(reply, upper, lower).contains("×")
 }
 
@@ -165,11 +169,7 @@ test "an arrow keeps its head when another mark is in its place" {
 
   reply = reply_to(lines)
   expect reply.ends_with("This is way {way}: {moves}")
-  for mark in "→↗↑↖←↙↓↘".chars {
-    expect picture_in(reply).count("{mark}") == moves.count("{mark}")
-  }
-
-  for mark in letters.chars { expect picture_in(reply).count("{mark}") == 1 }
+  check_marks(reply, moves, letters)
 }
 
 expect reply_to("AC;exact") == "There's no flex to measure."
