@@ -1,16 +1,8 @@
-import big { Integer }
 import ./geometry { Point, all_spans }
 import ./picture { heads_in }
+import ./play/player { game_after, reply_to, take_hint }
+import ./play/replies { braces_shown, is_strained, picture_in, pole_left_out, raised }
 import ./samples { answers, spans }
-
-// The reply to the last of these lines, which have semicolons between them.
-fn reply_to(lines: Str) -> Text {
-  var game = Session.new(false), reply = ""
-  for line in lines.split(';') { reply = game.respond(line) }
-  reply
-}
-
-const raised = "up it goes!"
 
 test "the whole festival can be played through" {
   var game = Session.new(false), reply = ""
@@ -67,8 +59,7 @@ test "a stiff storm kite isn't raised while it has a weak pole" {
 }
 
 test "the poles that a storm kite is said to need are those that it flexes without" {
-  var game = Session.new(false)
-  _ = game.respond("kite 11")
+  var game = game_after("kite 11")
   verdict = game.respond("BI AD FH GI AB").replace("\n", " ")
   listed = verdict.cut_text("can't afford to lose: ").1 else panic("no list of poles")
   weak = spans(listed.cut('.').0)
@@ -99,8 +90,7 @@ test "flex goes around the ways to flex" {
 // A calm kite has no spare to waste, so each brace of an answer stops exactly one way.
 test "a calm kite can shift in as many ways as it lacks braces, and flex shows each once" {
   at = each(0..7)
-  var game = Session.new(false)
-  _ = game.respond("kite {at + 1}")
+  var game = game_after("kite {at + 1}")
   for done, brace in spans(answers[at]) {
     count = kites[at].bundle.size - done
     wording = if count == 1 { "can shift in one way:" } else { "can shift in {count} ways." }
@@ -129,9 +119,6 @@ test "snap only imagines the loss" {
   expect not reply_to("AC;snap AC;undo").contains("×")
   expect reply_to("snap AC") == "There's no pole on AC."
 }
-
-// The picture at the top of a reply.
-fn picture_in(reply: Str) -> Str { reply.cut_text("\n\n").0 }
 
 // The rows of the picture that lie between the two letters.
 fn rows_between(reply: Str, upper: Str, lower: Str) -> Text {
@@ -179,34 +166,10 @@ test "exact says which pole its flex leaves out" {
   expect reply_to("kite 8;BF DF;exact").starts_with("Without AB it can shift like this.\n")
 }
 
-// Reads "(x, y)" from the start of the text.
-fn read_pair(text: Str) -> List<Integer> {
-  text.trim_prefix("(")
-    .cut(')').0
-    .split_text(", ")
-    .map(n => Integer.parse_decimal(n) else panic("not a number"))
-}
-
-// Works out from the printed numbers alone whether the distance across a span would change.
-fn is_strained(table_text: Str, span: Span) -> Bool {
-  rows = table_text.lines().filter(row => row.contains(" at ("))
-  var total = Integer.from_int(0)
-  (from, to) = (rows[span.from], rows[span.to])
-  places = [from, to].map(row => read_pair(row.cut_text(" at ").1 else panic("no place")))
-  speeds = [from, to].map(row => read_pair(row.cut_text("moves ").1 else "(0, 0)"))
-  for axis in 0..2 {
-    total =
-      total.add(places[1][axis].sub(places[0][axis]).mul(speeds[1][axis].sub(speeds[0][axis])))
-  }
-
-  not total.is_zero()
-}
-
 test "each printed flex changes the shape, and strains no pole" {
   at = each(0..kites.size)
   kite = kites[at]
-  var game = Session.new(false), poles = copy kite.fixed
-  _ = game.respond("kite {at + 1}")
+  var game = game_after("kite {at + 1}"), poles = copy kite.fixed
   for brace in spans(answers[at]) {
     for _ in 0..2 {
       reply = game.respond("flex")
@@ -310,12 +273,6 @@ test "a wrong way to ask for a new kite is told the right one, and changes nothi
   expect reply_to("AC;snap AC;new {words};{after}") == reply_to("AC;snap AC;{after}")
 }
 
-// Lashes the brace that a hint suggests.
-fn Session.take_hint(edit self) -> Text {
-  hint = @respond("hint")
-  @respond(hint.trim_prefix("You can finish from here. Try ").trim_suffix("."))
-}
-
 test "the largest new kite is raised by six hints, and is counted" {
   set_time_limit(120s)
   var game = Session.new(false)
@@ -324,8 +281,8 @@ test "the largest new kite is raised by six hints, and is counted" {
 
   expect game.respond("AZ") == "This kite's lashing points are A to L."
   expect game.frame().spares_left().size == 6
-  for _ in 0..5 { expect not game.take_hint().contains(raised) }
-  expect game.take_hint()
+  for _ in 0..5 { expect not take_hint(edit game).contains(raised) }
+  expect take_hint(edit game)
     .ends_with("{raised}\nType kites to see which are left, or new for another.")
   expect game.respond("kites").ends_with("\n> 13  Storm 12 999999   storm  raised")
   expect game.respond("new").starts_with("Kite 14 of 14: Storm 12 1\n")
@@ -351,7 +308,7 @@ test "a bare new keeps the weather and size, and skips only patterns with both" 
 test "asking for a listed kite goes back to it, with its braces and undo steps" {
   var game = Session.new(false)
   bare = game.respond("NEW Storm 9 417")
-  braces = braces_shown(game.take_hint())
+  braces = braces_shown(take_hint(edit game))
   _ = game.respond("kite 2")
   again = game.respond(each("new storm 9 417", "new storm, 09, +417"))
   expect again.starts_with("Kite 13 of 13: Storm 9 417\n")
@@ -367,16 +324,15 @@ test "a new kite doesn't depend on those that were made before it" {
 }
 
 test "the festival isn't over until the new kites are raised too" {
-  var game = Session.new(false)
-  _ = game.respond("new calm 6 1")
+  var game = game_after("new calm 6 1")
   for at, answer in answers {
     _ = game.respond("kite {at + 1}")
     expect game.respond(answer).ends_with("Type next for the next kite.")
   }
 
   expect game.respond("next").starts_with("Kite 13 of 13: Calm 6 1\n")
-  for _ in 0..2 { _ = game.take_hint() }
-  expect game.take_hint().ends_with("The festival is yours. Type new for another.")
+  for _ in 0..2 { _ = take_hint(edit game) }
+  expect take_hint(edit game).ends_with("The festival is yours. Type new for another.")
 }
 
 test "the list stays in columns past 99 kites" {
@@ -571,8 +527,7 @@ fn Session.play(edit self, move: Move) -> Text {
 }
 
 test "every reply fits a terminal of 80 columns" (start: Place, moves: List<Move>) {
-  var game = Session.new(false)
-  _ = game.respond("kite {start + 1}")
+  var game = game_after("kite {start + 1}")
   for move in moves {
     reply = game.play(move)
     expect not reply.is_blank() and reply.lines().all(row => row.char_count() <= 80)
@@ -581,8 +536,7 @@ test "every reply fits a terminal of 80 columns" (start: Place, moves: List<Move
 
 test "every command works on a new kite, and fits 80 columns" (design: Design, moves: FewMoves) {
   set_time_limit(120s)
-  var game = Session.new(false)
-  _ = game.respond("new {design.name()}")
+  var game = game_after("new {design.name()}")
   for move in moves {
     reply = game.play(move)
     expect not reply.is_blank() and reply.lines().all(row => row.char_count() <= 80)
@@ -591,18 +545,13 @@ test "every command works on a new kite, and fits 80 columns" (design: Design, m
 
 test "hints raise a kite that has been painted all over" (start: Place, moves: FewMoves) {
   set_time_limit(120s)
-  var game = Session.new(false)
-  _ = game.respond("kite {start + 1}")
+  var game = game_after("kite {start + 1}")
   for move in moves { _ = game.play(move) }
   for x in -45..=45 by 15 {
     for y in -45..=45 by 15 { _ = game.play(:paint(Point { x, y })) }
   }
 
-  for _ in 0..2 * game.frame().uses.size {
-    advice = game.respond("hint")
-    if advice.cut_text("Try ").1 is some(line) { _ = game.respond(line.trim_suffix(".")) }
-  }
-
+  for _ in 0..2 * game.frame().uses.size { _ = take_hint(edit game) }
   expect game.respond("look").contains(raised)
 }
 
@@ -616,19 +565,14 @@ table Opening | kite: Int | braces: Str {
   ready_storm | 8         | "BE DF CE"
 }
 
-fn game_after(opening: Opening, moves: [Move]) -> Session {
-  var game = Session.new(false)
-  _ = game.respond("kite {opening.kite}")
-  _ = game.respond(opening.braces)
+fn game_from(opening: Opening, moves: [Move]) -> Session {
+  var game = game_after("kite {opening.kite};{opening.braces}")
   for move in moves { _ = game.play(move) }
   game
 }
 
-// The pole that a reply imagines lost.
-fn pole_left_out(reply: Str) -> Span? { Span.parse((try reply.cut_text("Without ").1)[..2]) }
-
 test "whatever came before, flex goes around every weak pole or every way" (moves: FewMoves) {
-  var game = game_after(each(Opening.all), moves)
+  var game = game_from(each(Opening.all), moves)
   if judge(game.frame()) is :fragile(weak) {
     var shown = List<Span?>()
     for _ in weak { shown.push(pole_left_out(game.respond("flex"))) }
@@ -646,7 +590,7 @@ test "whatever came before, flex goes around every weak pole or every way" (move
 }
 
 test "the only pole that resists a printed flex is one that it leaves out" (moves: FewMoves) {
-  var game = game_after(each(Opening.all), moves)
+  var game = game_from(each(Opening.all), moves)
   printed = game.respond("exact")
   if printed == "There's no flex to measure." { return }
   resisting = game.frame().poles().filter(pole => is_strained(printed, pole))
@@ -672,7 +616,7 @@ fn Session.would_say(self, line: Str) -> Text {
 
 // A span on its own is judged against the kite as the player sees it.
 test "the reason for refusing a line is true of the kite" (is_removal: Bool, numbers: Several) {
-  var game = game_after(each(Opening.all), [])
+  var game = game_from(each(Opening.all), [])
   verb = if is_removal { "remove" } else { "lash" }
   choices = game.frame().braces() + game.frame().options() + spans("AB CF AZ")
   named = numbers.map(n => choices[n % choices.size].name())
@@ -701,11 +645,6 @@ type Step =
 
 // What the player has added to a kite.
 data Work { braces: Set<Span> = Set(), paintings: Set<Text> = Set() }
-
-// The braces that a reply shows on its line of spares.
-fn braces_shown(reply: Str) -> Set<Span> {
-  Set.of(all_spans(12).filter(span => reply.contains(" on {span.name()}]")))
-}
 
 fn work_shown(reply: Str) -> Work {
   names: List<Text> = ["ox", "yak"]
