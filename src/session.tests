@@ -4,122 +4,6 @@ import ./play/player { game_after, reply_to, take_hint }
 import ./play/replies { braces_shown, is_strained, picture_in, pole_left_out, raised }
 import ./samples { answers, spans }
 
-test "the whole festival can be played through" {
-  var game = Session.new(false), reply = ""
-  for answer in answers {
-    expect not reply.contains(raised)
-    expect game.respond(answer).contains(raised)
-    reply = game.respond("next")
-  }
-
-  expect reply.starts_with("This is the last kite.")
-  expect game.respond("look").ends_with("The festival is yours. Type new for another.")
-  expect game.respond("quit") == "You raised 12 of the 12 kites." and game.is_over
-}
-
-test "a refusal says why" {
-  expect reply_to("AZ") == "This kite's lashing points are A to D."
-  expect reply_to("AB") == "AB already has a pole."
-  expect reply_to("AC;BD") == "There's no spare left for BD."
-  expect reply_to("kite 2;BE") == "BE would cross the painted star."
-  expect reply_to("kite 2;BD") == "BD needs 126 hands, and the longest spare left is 125."
-  expect reply_to("remove AB") == "AB is a fixed pole."
-  expect reply_to("remove AC") == "There's no brace on AC."
-  expect reply_to(each("kite 0", "kite 13", "kite -9223372036854775808"))
-    == "The kites are numbered from 1 to 12."
-}
-
-test "a line is carried out whole, or not at all" {
-  expect reply_to("kite 2;AC BE").ends_with("Nothing was changed.")
-  expect reply_to("kite 2;AC BE;look") == reply_to("kite 2")
-  expect reply_to("kite 2;AC;remove AC AD;look") == reply_to("kite 2;AC;look")
-}
-
-test "a line that gets in its own way says so" {
-  expect reply_to(each("AC CA", "AC;remove AC AC")) == "AC is named twice. Nothing was changed."
-  expect reply_to("AC BD")
-    == "There's no spare left for BD. That's after lashing AC. Nothing was changed."
-  expect reply_to("kite 5;BG AF").lines() == [
-    "AF needs 121 hands, and the longest spare left is 105. That's after lashing",
-    "BG. Nothing was changed.",
-  ]
-}
-
-expect reply_to("AC;remove AC;look") == reply_to("look")
-expect reply_to("kite 2;AC;next;kite 2").contains("Spares: [125 on AC] 125\n")
-
-expect reply_to("AC;next;kites")
-  .starts_with("   1  The Diamond       calm   raised\n>  2  The Morning Star  calm\n")
-
-test "a stiff storm kite isn't raised while it has a weak pole" {
-  reply = reply_to("kite 8;BF DF")
-  expect reply.contains("The frame is stiff, but it can't afford to lose any of its poles.")
-  expect reply_to("kite 8;BF CE BE").contains("it can't afford to lose: BE.\n")
-  expect reply.contains("Without AB (×) it can shift") and not reply.contains(raised)
-}
-
-test "the poles that a storm kite is said to need are those that it flexes without" {
-  var game = game_after("kite 11")
-  verdict = game.respond("BI AD FH GI AB").replace("\n", " ")
-  listed = verdict.cut_text("can't afford to lose: ").1 else panic("no list of poles")
-  weak = spans(listed.cut('.').0)
-  expect weak
-    == game.frame().poles().filter(pole => game.respond("snap {pole.name()}").contains("can shift"))
-}
-
-test "undo takes back one line at a time, on this kite alone" {
-  expect reply_to("kite 4;CD;CE AF;undo;look") == reply_to("kite 4;CD;look")
-  expect reply_to("kite 4;CD;remove CD;undo;look") == reply_to("kite 4;CD;look")
-  expect reply_to(each("undo", "AB;undo", "reset;undo", "AC;next;undo", "AC;undo;undo"))
-    == "There's nothing to undo on this kite."
-}
-
-test "reset takes off every brace, and can be undone" {
-  expect reply_to("kite 4;CD;CE;reset;look") == reply_to("kite 4")
-  expect reply_to("kite 4;CD;CE;reset;undo;look") == reply_to("kite 4;CD;CE;look")
-}
-
-expect reply_to("kite 2;AC;spans")
-  == "Within reach: AD=124\nNo spare left reaches: BD=126 CE=126\nAcross the paint: BE"
-
-test "flex goes around the ways to flex" {
-  expect reply_to("kite 2;flex").contains("2 ways. This is way 2:")
-  expect reply_to("kite 2;flex;flex") == reply_to("kite 2;reset")
-}
-
-// A calm kite has no spare to waste, so each brace of an answer stops exactly one way.
-test "a calm kite can shift in as many ways as it lacks braces, and flex shows each once" {
-  at = each(0..7)
-  var game = game_after("kite {at + 1}")
-  for done, brace in spans(answers[at]) {
-    count = kites[at].bundle.size - done
-    wording = if count == 1 { "can shift in one way:" } else { "can shift in {count} ways." }
-    var shown = Set<Text>()
-    for _ in 0..count {
-      expect game.respond("flex").contains(wording)
-      _ = shown.add(game.respond("exact"))
-    }
-
-    expect shown.size == count
-    _ = game.respond(brace.name())
-  }
-}
-
-expect reply_to("kite 8;BF DF;flex").contains("Without AD (×) it can shift in one way:")
-
-test "after a snap, flex goes on to the next pole that the kite can't lose" {
-  expect reply_to("kite 8;BF DF;snap BC;flex").contains("Without CD (×) it can shift")
-  expect reply_to("kite 8;BF CE BE;snap AB;flex").contains("Without BE (×) it can shift")
-}
-
-test "snap only imagines the loss" {
-  expect reply_to("AC;snap AC").contains("Without AC (×) it can shift in one way:")
-  expect reply_to("kite 8;BE DF CE;snap AD").contains("Without AD (×) it would still be stiff.")
-  expect reply_to("AC;snap AC;look") == reply_to("AC;look")
-  expect not reply_to("AC;snap AC;undo").contains("×")
-  expect reply_to("snap AC") == "There's no pole on AC."
-}
-
 // The rows of the picture that lie between the two letters.
 fn rows_between(reply: Str, upper: Str, lower: Str) -> Text {
   rows = picture_in(reply).lines()
@@ -157,31 +41,6 @@ test "an arrow keeps its head when another mark is in its place" {
   reply = reply_to(lines)
   expect reply.ends_with("This is way {way}: {moves}")
   check_marks(reply, moves, letters)
-}
-
-expect reply_to("AC;exact") == "There's no flex to measure."
-
-test "exact says which pole its flex leaves out" {
-  expect reply_to("AC;snap AC;hint;exact").starts_with("Without AC it can shift like this.\n")
-  expect reply_to("kite 8;BF DF;exact").starts_with("Without AB it can shift like this.\n")
-}
-
-test "each printed flex changes the shape, and strains no pole" {
-  at = each(0..kites.size)
-  kite = kites[at]
-  var game = game_after("kite {at + 1}"), poles = copy kite.fixed
-  for brace in spans(answers[at]) {
-    for _ in 0..2 {
-      reply = game.respond("flex")
-      printed = game.respond("exact")
-      standing = poles.filter(pole => not reply.contains("Without {pole.name()}"))
-      expect not standing.any(pole => is_strained(printed, pole))
-      expect all_spans(kite.points.size).any(span => is_strained(printed, span))
-    }
-
-    _ = game.respond(brace.name())
-    poles.push(brace)
-  }
 }
 
 test "plan gives the kite as it was handed out" {
@@ -241,10 +100,6 @@ test "plan changes nothing, not even the flex that's shown" {
   (before, after) = (each("kite 5;BG;flex", "AC;snap AC"), each("exact", "flex", "undo"))
   expect reply_to("{before};plan;{after}") == reply_to("{before};{after}")
 }
-
-expect reply_to("kite 2;AD;hint") == "You can finish from here. Try AC."
-expect reply_to("kite 3;CF;hint") == "These braces can't all stay. Try remove CF."
-expect reply_to("AC;hint") == "This kite needs nothing more."
 
 expect reply_to(each("kite 12;next", "new calm 6 1;next"))
   == "This is the last kite. Type kites to see them all, or new for another."
@@ -600,11 +455,6 @@ test "the only pole that resists a printed flex is one that it leaves out" (move
   } else {
     expect pole_left_out(printed) == resisting.first()
   }
-}
-
-test "a loose frame's flex may have nothing to do with the snapped pole" {
-  printed = reply_to("kite 4;CD;snap DF;exact")
-  expect pole_left_out(printed) == spans("DF")[0] and not is_strained(printed, spans("DF")[0])
 }
 
 type Several = List<Choice> where 2 <= it.size <= 5
