@@ -35,6 +35,11 @@ test "a line is carried out whole, or not at all" {
   expect reply_to("kite 2;AC;remove AC AD;look") == reply_to("kite 2;AC;look")
 }
 
+test "lash or remove with no span changes nothing" {
+  after = each("look", "undo")
+  expect reply_to("kite 4;CD;{each("lash", "remove")} ;{after}") == reply_to("kite 4;CD;{after}")
+}
+
 test "a line that gets in its own way says so" {
   expect reply_to(each("AC CA", "AC;remove AC AC")) == "AC is named twice. Nothing was changed."
   expect reply_to("AC BD")

@@ -1,5 +1,5 @@
 // Helpers that play the game. The tests in this folder type lines as a player would, and each file
-// has one topic. Random play is in session.tests.
+// has one topic. Those that have to look inside a Session are in session.tests.
 import ../session { Session }
 
 // The reply to the last of these lines, which have semicolons between them.
