@@ -20,16 +20,15 @@ table Opening | kite: Int | braces: Str {
 
 fn Opening.game(self) -> Session { game_after("kite {@kite};{@braces}") }
 
-// The game after the opening, and after each of the moves.
+// The game after these moves, and also before each reset, which would throw the opening away.
 fn positions(opening: Opening, moves: [Move]) -> List<Session> {
-  var game = opening.game()
-  var games: List<Session> = [game]
+  var game = opening.game(), games = List<Session>()
   for move in moves {
+    if move is :reset { games.push(game) }
     _ = game.play(move)
-    games.push(game)
   }
 
-  games
+  games + [game]
 }
 
 fn Session.play(edit self, move: Move) -> Text {
