@@ -4,7 +4,9 @@ import ./canvas { Place }
 // An arrow runs from its joint's letter, at `tail`, to where its head belongs.
 pub data Shaft { tail: Place, tip: Place }
 
-spec fn is_near(a: Place, b: Place) -> Bool { -2 <= a.0 - b.0 <= 2 and -2 <= a.1 - b.1 <= 2 }
+spec fn is_near(a: Place, b: Place) -> Bool {
+  -2 <= a.column - b.column <= 2 and -2 <= a.row - b.row <= 2
+}
 
 // Where each head goes, on a sheet of this size. It may cover a snapped pole's ×, but not the last.
 pub fn head_places(
@@ -39,9 +41,10 @@ fn beside_tip(shaft: Shaft, taken: [Place], columns: Int, rows: Int) -> Place {
   claim is_near(result, shaft.tip) and not taken.has(result)
 
   var free = List<Place>()
-  for row in max(shaft.tip.1 - 2, 0)..min(shaft.tip.1 + 3, rows) {
-    for column in max(shaft.tip.0 - 2, 0)..min(shaft.tip.0 + 3, columns) {
-      if not taken.has((column, row)) { free.push((column, row)) }
+  for row in max(shaft.tip.row - 2, 0)..min(shaft.tip.row + 3, rows) {
+    for column in max(shaft.tip.column - 2, 0)..min(shaft.tip.column + 3, columns) {
+      place = Place { column, row }
+      if not taken.has(place) { free.push(place) }
     }
   }
 
@@ -51,6 +54,6 @@ fn beside_tip(shaft: Shaft, taken: [Place], columns: Int, rows: Int) -> Place {
 
 // A character is about twice as tall as it's wide.
 fn squared_gap(a: Place, b: Place) -> Int {
-  (across, down) = (a.0 - b.0, 2 * (a.1 - b.1))
+  (across, down) = (a.column - b.column, 2 * (a.row - b.row))
   across * across + down * down
 }

@@ -1,7 +1,7 @@
-// Draws a frame, and arrows for a flex. Only this module uses floats, and it decides nothing.
+// Draws a frame, and arrows for a flex. Drawing uses floats, but it decides nothing.
 import big { Integer }
 import math { tau }
-import ./canvas { Canvas, Ink, Place, line_between }
+import ./canvas { Canvas, Dot, Ink, Place }
 import ./frame { Frame }
 import ./geometry { Disc, Joint, Point, Span, letter, ring_radius }
 import ./kite { Painting }
@@ -11,6 +11,7 @@ import ./rigidity { Flex }
 // There's room around the ring for the longest arrows.
 const columns = 57
 const rows = 27
+const middle = canvas.middle_dot(columns, rows)
 const dots_per_hand = 0.6
 
 const arrow_marks = ['→', '↗', '↑', '↖', '←', '↙', '↓', '↘']
@@ -58,30 +59,29 @@ fn draw_marks(edit sheet: Canvas, points: [Point], shifts: [Arrow], lost: Span?)
   for at, shaft in shafts { draw_shaft(edit sheet, shaft, shifts[at].angle) }
 
   crosses = cross_places(points, lost).filter(place => not letters.has(place))
-  for (column, row) in crosses { sheet.put(column, row, '×', :warning) }
-  for at, (column, row) in head_places(shafts, letters, crosses, columns, rows) {
-    sheet.put(column, row, shifts[at].mark(), :warning)
+  for place in crosses { sheet.put(place, '×', :warning) }
+  for at, place in head_places(shafts, letters, crosses, columns, rows) {
+    sheet.put(place, shifts[at].mark(), :warning)
   }
 
-  for joint, (column, row) in letters { sheet.put(column, row, letter(joint), :joint) }
+  for joint, place in letters { sheet.put(place, letter(joint), :joint) }
 }
 
 fn draw_paper_edge(edit sheet: Canvas) {
   radius = F64(ring_radius) * dots_per_hand
   for step in 0..48 {
     angle = tau * F64(step) / 48.0
-    (x, y) = (columns + nearest(radius * angle.cos()), 2 * rows + nearest(radius * angle.sin()))
-    sheet.put(x / 2, y / 4, '.', :paper)
+    sheet.put(dot_from_middle(radius * angle.cos(), radius * angle.sin()).place(), '.', :paper)
   }
 }
 
 fn draw_shading(edit sheet: Canvas, disc: Disc) {
-  (x, y) = dot_at(disc.center)
+  center = dot_at(disc.center)
   radius = F64(disc.radius) * dots_per_hand
   for row in 0..rows {
     for column in 0..columns {
-      distance = (F64(2 * column - x) + 0.5).hypot(F64(4 * row - y) + 1.5)
-      if distance <= radius { sheet.put(column, row, '░', :paint) }
+      place = Place { column, row }
+      if center.distance_to(place) <= radius { sheet.put(place, '░', :paint) }
     }
   }
 }
@@ -92,40 +92,39 @@ fn draw_names(edit sheet: Canvas, paintings: [Painting]) -> List<Painting> {
   var unnamed = List<Painting>(), reserved = Set<Place>()
   for painting in paintings {
     name = painting.name.char_list()
-    (x, y) = dot_at(painting.disc.center)
-    (start, row) = ((x + 1 - name.size) / 2, y / 4)
-    places = List.filled_by(name.size, i => (start + i, row))
+    start = dot_at(painting.disc.center).start_of_centered(name.size)
+    places = List.filled_by(name.size, i => start.moved(i, 0))
     if not places.all(place => is_background(sheet, place) and not reserved.has(place)) {
       unnamed.push(painting)
       continue
     }
 
-    for i, mark in name { sheet.put(start + i, row, mark, :paint) }
+    for i, mark in name { sheet.put(places[i], mark, :paint) }
 
     // A character on each side keeps the next name from joining this one.
-    for column in start - 1..=start + name.size { reserved.add((column, row)) }
+    for i in -1..=name.size { reserved.add(start.moved(i, 0)) }
   }
 
   unnamed
 }
 
 fn is_background(sheet: Canvas, place: Place) -> Bool {
-  sheet.ink_at(place.0, place.1) is :blank | :paper | :paint
+  sheet.ink_at(place) is :blank | :paper | :paint
 }
 
 // A fixed pole is solid, and a brace is dashed.
 fn draw_pole(edit sheet: Canvas, points: [Point], pole: Span, is_fixed: Bool) {
   ink: Ink = if is_fixed { :bamboo } else { :brace }
-  for step, (x, y) in dots_along(points, pole) {
-    if is_fixed or step % 2 == 0 { sheet.dot(x, y, ink) }
+  for step, dot in dots_along(points, pole) {
+    if is_fixed or step % 2 == 0 { sheet.add_dot(dot, ink) }
   }
 }
 
 fn cross_places(points: [Point], lost: Span?) -> List<Place> {
   pole = lost else return []
   var places = List<Place>()
-  for step, (x, y) in dots_along(points, pole) {
-    if step % 6 == 4 { places.push((x / 2, y / 4)) }
+  for step, dot in dots_along(points, pole) {
+    if step % 6 == 4 { places.push(dot.place()) }
   }
 
   places
@@ -133,9 +132,9 @@ fn cross_places(points: [Point], lost: Span?) -> List<Place> {
 
 // A character is about twice as tall as it's wide.
 fn shaft_from(tail: Place, arrow: Arrow) -> Shaft {
-  tip = (
-    tail.0 + nearest(2.0 * arrow.length * arrow.angle.cos()),
-    tail.1 - nearest(arrow.length * arrow.angle.sin()),
+  tip = tail.moved(
+    nearest(2.0 * arrow.length * arrow.angle.cos()),
+    -nearest(arrow.length * arrow.angle.sin()),
   )
 
   Shaft { tail, tip }
@@ -143,25 +142,23 @@ fn shaft_from(tail: Place, arrow: Arrow) -> Shaft {
 
 // A steep shaft gets one mark in each row, and a flat one in every other column.
 fn draw_shaft(edit sheet: Canvas, shaft: Shaft, angle: F64) {
-  for step, (column, row) in line_between(shaft.tip, shaft.tail) {
-    if step % 2 == 0 or angle.sin().abs() > 0.75 { sheet.put(column, row, '•', :warning) }
+  for step, place in shaft.tip.line_to(shaft.tail) {
+    if step % 2 == 0 or angle.sin().abs() > 0.75 { sheet.put(place, '•', :warning) }
   }
 }
 
-fn dots_along(points: [Point], pole: Span) -> List<(Int, Int)> {
-  line_between(dot_at(points[pole.from]), dot_at(points[pole.to]))
+fn dots_along(points: [Point], pole: Span) -> List<Dot> {
+  dot_at(points[pole.from]).line_to(dot_at(points[pole.to]))
 }
 
-fn place_of(point: Point) -> Place {
-  (x, y) = dot_at(point)
-  (x / 2, y / 4)
+fn place_of(point: Point) -> Place { dot_at(point).place() }
+
+fn dot_at(point: Point) -> Dot {
+  dot_from_middle(F64(point.x) * dots_per_hand, -F64(point.y) * dots_per_hand)
 }
 
-fn dot_at(point: Point) -> (Int, Int) {
-  (
-    columns + nearest(F64(point.x) * dots_per_hand),
-    2 * rows - nearest(F64(point.y) * dots_per_hand),
-  )
+fn dot_from_middle(across: F64, down: F64) -> Dot {
+  Dot { x: middle.x + nearest(across), y: middle.y + nearest(down) }
 }
 
 fn approximate(velocity: (Integer, Integer)) -> (F64, F64) {

@@ -81,25 +81,24 @@ fn any_arrows(edit rng: Rng, frame: Frame, span: Span) -> List<Arrow> {
   shifts
 }
 
-// Each column and row where the mark shows.
-fn places_of(mark: Char, text: Str) -> List<(Int, Int)> {
-  var places = List<(Int, Int)>()
+fn places_of(mark: Char, text: Str) -> List<Place> {
+  var places = List<Place>()
   for row, line in text.lines() {
     for column, shown in line.char_list() {
-      if shown == mark { places.push((column, row)) }
+      if shown == mark { places.push(Place { column, row }) }
     }
   }
 
   places
 }
 
-fn letter_place(joint: Joint, text: Str) -> (Int, Int) {
+fn letter_place(joint: Joint, text: Str) -> Place {
   [place] = places_of(letter(joint), text) else panic("each letter shows once")
   place
 }
 
-fn characters_apart(a: (Int, Int), b: (Int, Int)) -> Int {
-  max((a.0 - b.0).abs(), (a.1 - b.1).abs())
+fn characters_apart(a: Place, b: Place) -> Int {
+  max((a.column - b.column).abs(), (a.row - b.row).abs())
 }
 
 test "whatever the arrows, every letter shows, and a snapped pole has a × along it" (seed: u32) {
@@ -109,7 +108,7 @@ test "whatever the arrows, every letter shows, and a snapped pole has a × along
     text = text_of(draw(frame, any_arrows(edit rng, frame, lost), lost))
     for joint in 0..frame.kite.points.size { expect text.count("{letter(joint)}") == 1 }
 
-    pole = line_between(letter_place(lost.from, text), letter_place(lost.to, text))
+    pole = letter_place(lost.from, text).line_to(letter_place(lost.to, text))
     crosses = places_of('×', text)
     expect not crosses.is_empty()
     expect crosses.all(cross => pole.any(place => characters_apart(cross, place) <= 1))
