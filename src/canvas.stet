@@ -80,7 +80,7 @@ pub fn Canvas.put(edit self, place: Place, mark: Char, ink: Ink) {
   @cells[@index_of(place)] = Cell { mark, ink }
 }
 
-pub fn Canvas.ink_at(self, place: Place) -> Ink { @cells[@index_of(place)].ink }
+pub fn Canvas.mark_at(self, place: Place) -> Char { @cells[@index_of(place)].mark }
 
 fn Canvas.index_of(self, place: Place) -> Int {
   require 0 <= place.column < @columns
@@ -91,7 +91,7 @@ fn Canvas.index_of(self, place: Place) -> Int {
 // Adds a dot to those that its character already has. It replaces any other kind of mark.
 pub fn Canvas.add_dot(edit self, dot: Dot, ink: Ink) {
   place = dot.place()
-  code = Int(@cells[@index_of(place)].mark)
+  code = Int(@mark_at(place))
   dots = if no_dots <= code <= no_dots + 0xff { code } else { no_dots }
   bit = dot_bits[dot.x % dots_across][dot.y % dots_down]
   mark = Char.of(u32(dots | bit)) else panic("braille is a block of characters")

@@ -44,11 +44,11 @@ test "patterns differ in their points, poles, paint and bundle" {
 test "a new kite's first picture shows every letter, name and arrow" {
   set_time_limit(120s)
   frame = Frame.new(make(designs_with(each(2, 3))[each(0..14)]))
-  shifts = picture.arrows(Scene.of(frame, Focus {}).ways[0])
-  text = text_of(picture.draw(frame, shifts, none))
+  arrows = picture.arrows_for(Scene.of(frame, Focus {}).ways[0])
+  text = text_of(picture.draw(frame, arrows, none))
   for joint in 0..frame.kite.points.size { expect text.count("{letter(joint)}") == 1 }
   for painting in frame.kite.paintings { expect text.contains(painting.name) }
-  expect heads_in(text) == heads_of(shifts)
+  expect heads_in(text) == heads_of(arrows)
 }
 
 // These once came out in two pieces, with a blank row between them.

@@ -5,7 +5,7 @@ import ./canvas { Canvas, Dot, Ink, Place }
 import ./frame { Frame }
 import ./geometry { Disc, Joint, Point, Span, letter, ring_radius }
 import ./kite { Painting }
-import ./marks { Shaft, head_places }
+import ./arrowheads { Shaft, head_places }
 import ./rigidity { Flex }
 
 // There's room around the ring for the longest arrows.
@@ -14,7 +14,14 @@ const rows = 27
 const middle = canvas.middle_dot(columns, rows)
 const dots_per_hand = 0.6
 
+const edge_mark = '.'
+const shading_mark = '░'
 const arrow_marks = ['→', '↗', '↑', '↖', '←', '↙', '↓', '↘']
+
+// A snapped pole is a row of crosses, spread out so that it looks broken. The first is a whole
+// character's height along, which clears the letter at that end whichever way the pole runs.
+const dots_between_crosses = 6
+const dots_to_first_cross = 4
 
 // How one joint shifts. The length is in rows, and is greatest for the joint that moves fastest.
 pub data Arrow { joint: Joint, angle: F64, length: F64 }
@@ -22,7 +29,7 @@ pub data Arrow { joint: Joint, angle: F64, length: F64 }
 pub fn Arrow.mark(self) -> Char { arrow_marks[nearest(8.0 * @angle / tau).floor_mod(8)] }
 
 // An arrow for each joint that moves at all.
-pub fn arrows(flex: Flex) -> List<Arrow> {
+pub fn arrows_for(flex: Flex) -> List<Arrow> {
   velocities = flex.moving_joints().map(joint => (joint, approximate(flex.velocity(joint))))
   top_speed = velocities.map(((_, (x, y))) => x.hypot(y)).max() else panic("a flex moves a joint")
   velocities.map(((joint, (x, y))) => Arrow {
@@ -36,7 +43,7 @@ pub fn arrows(flex: Flex) -> List<Arrow> {
 pub data Picture { sheet: Canvas, unnamed: List<Painting> }
 
 // `lost` is a pole to draw as snapped.
-pub fn draw(frame: Frame, shifts: [Arrow], lost: Span?) -> Picture {
+pub fn draw(frame: Frame, arrows: [Arrow], lost: Span?) -> Picture {
   var sheet = Canvas.new(columns, rows)
   points = frame.kite.points
   draw_paper_edge(edit sheet)
@@ -47,21 +54,21 @@ pub fn draw(frame: Frame, shifts: [Arrow], lost: Span?) -> Picture {
     }
   }
 
-  draw_marks(edit sheet, points, shifts, lost)
+  draw_marks(edit sheet, points, arrows, lost)
   unnamed = draw_names(edit sheet, frame.kite.paintings)
   Picture { sheet, unnamed }
 }
 
 // Each kind of mark covers those before it: shafts, crosses, heads and then letters.
-fn draw_marks(edit sheet: Canvas, points: [Point], shifts: [Arrow], lost: Span?) {
+fn draw_marks(edit sheet: Canvas, points: [Point], arrows: [Arrow], lost: Span?) {
   letters = points.map(place_of)
-  shafts = shifts.map(arrow => shaft_from(letters[arrow.joint], arrow))
-  for at, shaft in shafts { draw_shaft(edit sheet, shaft, shifts[at].angle) }
+  shafts = arrows.map(arrow => shaft_from(letters[arrow.joint], arrow))
+  for at, shaft in shafts { draw_shaft(edit sheet, shaft, arrows[at].angle) }
 
   crosses = cross_places(points, lost).filter(place => not letters.has(place))
   for place in crosses { sheet.put(place, '×', :warning) }
   for at, place in head_places(shafts, letters, crosses, columns, rows) {
-    sheet.put(place, shifts[at].mark(), :warning)
+    sheet.put(place, arrows[at].mark(), :warning)
   }
 
   for joint, place in letters { sheet.put(place, letter(joint), :joint) }
@@ -71,7 +78,11 @@ fn draw_paper_edge(edit sheet: Canvas) {
   radius = F64(ring_radius) * dots_per_hand
   for step in 0..48 {
     angle = tau * F64(step) / 48.0
-    sheet.put(dot_from_middle(radius * angle.cos(), radius * angle.sin()).place(), '.', :paper)
+    sheet.put(
+      dot_from_middle(radius * angle.cos(), radius * angle.sin()).place(),
+      edge_mark,
+      :paper,
+    )
   }
 }
 
@@ -81,7 +92,7 @@ fn draw_shading(edit sheet: Canvas, disc: Disc) {
   for row in 0..rows {
     for column in 0..columns {
       place = Place { column, row }
-      if center.distance_to(place) <= radius { sheet.put(place, '░', :paint) }
+      if center.distance_to(place) <= radius { sheet.put(place, shading_mark, :paint) }
     }
   }
 }
@@ -109,7 +120,7 @@ fn draw_names(edit sheet: Canvas, paintings: [Painting]) -> List<Painting> {
 }
 
 fn is_background(sheet: Canvas, place: Place) -> Bool {
-  sheet.ink_at(place) is :blank | :paper | :paint
+  [' ', edge_mark, shading_mark].has(sheet.mark_at(place))
 }
 
 // A fixed pole is solid, and a brace is dashed.
@@ -124,7 +135,7 @@ fn cross_places(points: [Point], lost: Span?) -> List<Place> {
   pole = lost else return []
   var places = List<Place>()
   for step, dot in dots_along(points, pole) {
-    if step % 6 == 4 { places.push(dot.place()) }
+    if step % dots_between_crosses == dots_to_first_cross { places.push(dot.place()) }
   }
 
   places

@@ -18,9 +18,9 @@ pub fn heads_of(arrows: [Arrow]) -> List<Char> { arrows.map(arrow => arrow.mark(
 
 test "arrows point the way that the joints move" {
   diamond = kites[0]
-  shifts = arrows(clearest_flexes(diamond.points, diamond.fixed)[0])
-  expect shifts.map(arrow => "{letter(arrow.joint)}{arrow.mark()}") == ["C↘", "D↘"]
-  expect text_of(draw(Frame.new(diamond), shifts, none)).count("↘") == 2
+  arrows = arrows_for(clearest_flexes(diamond.points, diamond.fixed)[0])
+  expect arrows.map(arrow => "{letter(arrow.joint)}{arrow.mark()}") == ["C↘", "D↘"]
+  expect text_of(draw(Frame.new(diamond), arrows, none)).count("↘") == 2
 }
 
 test "a brace, a snapped pole and the paint all show" {
@@ -33,21 +33,21 @@ test "a brace, a snapped pole and the paint all show" {
 test "the longest arrows fit on the sheet, and hide no joint's letter" {
   kite = kites[each(0..kites.size)]
   for step in 0..32 {
-    shifts = List.filled_by(kite.points.size, joint => Arrow {
+    arrows = List.filled_by(kite.points.size, joint => Arrow {
       joint,
       angle: tau * F64(step) / 32.0,
       length: 3.0,
     })
 
-    text = text_of(draw(Frame.new(kite), shifts, none))
-    for arrow in shifts { expect text.contains("{letter(arrow.joint)}") }
+    text = text_of(draw(Frame.new(kite), arrows, none))
+    for arrow in arrows { expect text.contains("{letter(arrow.joint)}") }
   }
 }
 
 test "every joint that moves gets an arrow" {
   kite = kites[each(0..kites.size)]
   for flex in flexes(kite.points, kite.fixed) + clearest_flexes(kite.points, kite.fixed) {
-    text = text_of(draw(Frame.new(kite), arrows(flex), none))
+    text = text_of(draw(Frame.new(kite), arrows_for(flex), none))
     expect heads_in(text).size == flex.moving_joints().size
   }
 }
@@ -67,7 +67,7 @@ fn any_frame(edit rng: Rng) -> Frame {
 // Most of these aim at the middle of the span, so they crowd it far more than a real flex's would.
 fn any_arrows(edit rng: Rng, frame: Frame, span: Span) -> List<Arrow> {
   (a, b) = (frame.kite.points[span.from], frame.kite.points[span.to])
-  var shifts = List<Arrow>()
+  var arrows = List<Arrow>()
   for joint, point in frame.kite.points {
     angle = match rng.below(6) {
       0 => continue
@@ -75,10 +75,10 @@ fn any_arrows(edit rng: Rng, frame: Frame, span: Span) -> List<Arrow> {
       else => F64(a.y + b.y - 2 * point.y).atan2(F64(a.x + b.x - 2 * point.x))
     }
 
-    shifts.push(Arrow { joint, angle, length: 1.0 + 2.0 * rng.float() })
+    arrows.push(Arrow { joint, angle, length: 1.0 + 2.0 * rng.float() })
   }
 
-  shifts
+  arrows
 }
 
 fn places_of(mark: Char, text: Str) -> List<Place> {
@@ -131,10 +131,10 @@ test "whatever the arrows, each has a head of its own, near where it ends" (seed
   var rng = random.new(seed)
   frame = any_frame(edit rng)
   for span in all_spans(frame.kite.points.size) {
-    shifts = any_arrows(edit rng, frame, span)
-    text = text_of(draw(frame, shifts, if rng.below(2) == 0 { span } else { none }))
-    expect heads_in(text) == heads_of(shifts)
-    for arrow in shifts {
+    arrows = any_arrows(edit rng, frame, span)
+    text = text_of(draw(frame, arrows, if rng.below(2) == 0 { span } else { none }))
+    expect heads_in(text) == heads_of(arrows)
+    for arrow in arrows {
       tip = shaft_from(letter_place(arrow.joint, text), arrow).tip
       expect places_of(arrow.mark(), text).any(head => characters_apart(head, tip) <= 2)
     }

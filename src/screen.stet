@@ -27,15 +27,15 @@ pub fn introduction(kite: Kite, number: Int, count: Int) -> Text {
 }
 
 pub fn view(frame: Frame, scene: Scene, has_color: Bool) -> Text {
-  shifts: List<Arrow> = if scene.flex() is some(flex) { picture.arrows(flex) } else { [] }
-  drawn = picture.draw(frame, shifts, scene.lost)
+  arrows: List<Arrow> = if scene.flex() is some(flex) { picture.arrows_for(flex) } else { [] }
+  drawn = picture.draw(frame, arrows, scene.lost)
   var lines = drawn.sheet.lines(has_color)
   lines.push("")
   if not drawn.unnamed.is_empty() { lines.push(paragraph(unnamed_line(drawn.unnamed))) }
   lines.push(bundle_line(frame))
   lines.push(paragraph(verdict_line(frame, scene)))
-  if not shifts.is_empty() or scene.lost is not none {
-    lines.push(paragraph(flex_line(scene, shifts)))
+  if not arrows.is_empty() or scene.lost is not none {
+    lines.push(paragraph(flex_line(scene, arrows)))
   }
 
   if scene.verdict is not :ready and frame.spares_left().is_empty() {
@@ -70,9 +70,9 @@ fn verdict_line(frame: Frame, scene: Scene) -> Text {
   }
 }
 
-fn flex_line(scene: Scene, shifts: [Arrow]) -> Text {
+fn flex_line(scene: Scene, arrows: [Arrow]) -> Text {
   subject = if scene.lost is some(pole) { "Without {pole.name()} (×) it" } else { "It" }
-  moves = shifts.map(arrow => "{letter(arrow.joint)}{arrow.mark()}").join(" ")
+  moves = arrows.map(arrow => "{letter(arrow.joint)}{arrow.mark()}").join(" ")
   match scene.ways.size {
     0 => "{subject} would still be stiff."
     1 => "{subject} can shift in one way: {moves}"
