@@ -1,4 +1,4 @@
-// The words and pictures that the player sees.
+// Words and lays out every reply. Only names and stories come from elsewhere, as part of a kite.
 import unicode/wrapping
 import ./brush { Obstacle }
 import ./frame { Frame, Refusal }
@@ -10,6 +10,59 @@ import ./scene { Scene }
 import ./solver { Hint }
 
 const width = 78.0
+
+pub const banner = """
+  BRACE THE GIANT KITE
+  Type help for the rules and commands, or spans to measure the kite.
+  """
+
+pub const help = """
+  Lash spare poles between the lettered points until none of them can shift.
+  A pole is tied only at its two ends, where it can swivel. A spare fits any
+  span up to its length in hands, and no pole may cross the paint (░).
+  Fixed poles are drawn solid, and your braces dotted. Arrows show a flex.
+
+    AC          lash the shortest spare that reaches from A to C
+    AC BD       lash several at once
+    remove AC   take a brace off, and put it back in the bundle
+    paint heart 20 0 12
+                add a round painting: a name of 1 to 9 letters, its center's
+                place as in plan (-65 to 65), and a radius from 9 to 40
+    undo        take back your last change to this kite
+    reset       take off every brace, and every painting of yours
+    spans       list where a pole could go, and how long it must be
+    flex        show the next way to flex, or the next pole it can't lose
+    snap AC     see what would happen if that pole broke (×)
+    exact       give the numbers behind the flex that's shown
+    plan        print the kite as it was handed out, for working on paper
+    hint        get one step toward an answer, from where you are
+    look        draw the kite again
+    kites       list the kites
+    kite 3      go to a kite
+    next        go to the next kite
+    new         make a fresh kite, with this one's weather and size
+    new storm 9 417
+                make that kite, or go back to it: calm or storm, 6 to 12
+                points, and a pattern from 1 to 999999
+    help        show this
+    quit        leave
+  """
+
+pub const how_to_ask = """
+  Type new, or new with a weather, 6 to 12 points and a pattern from 1 to 999999,
+  such as new storm 9 417.
+  """
+
+pub const how_to_paint = """
+  Type paint, a name of 1 to 9 letters, two numbers from -65 to 65 for its place
+  and a radius from 9 to 40, such as paint heart 20 0 12.
+  """
+
+pub const not_understood =
+  "I didn't follow that. Type two letters, such as AC, to lash a brace, or type help."
+
+pub const nothing_to_undo = "There's nothing to undo on this kite."
+pub const no_next_kite = "This is the last kite. Type kites to see them all, or new for another."
 
 pub fn paragraph(text: Str) -> Text {
   wrapping.at_spaces(text, width, word => F64(word.char_count())).join("\n")
@@ -25,6 +78,38 @@ pub fn introduction(kite: Kite, number: Int, count: Int) -> Text {
 
   "Kite {number} of {count}: {kite.name}\n{paragraph(kite.story)}\n{goal}"
 }
+
+// What to suggest once the kite with this number is raised.
+pub fn what_next(number: Int, raised: Int, count: Int) -> Str {
+  if raised == count {
+    "Every kite is in the sky. The festival is yours. Type new for another."
+  } else if number < count {
+    "Type next for the next kite."
+  } else {
+    "Type kites to see which are left, or new for another."
+  }
+}
+
+pub fn farewell(raised: Int, count: Int) -> Text { "You raised {raised} of the {count} kites." }
+
+pub data Listing { kite: Frozen<Kite>, is_raised: Bool }
+
+pub fn kite_list(listings: [Listing], in_play: Size) -> Text {
+  var lines = List<Text>()
+  digits = "{listings.size}".size
+  for at, listing in listings {
+    kite = listing.kite
+    marker = if at == in_play { ">" } else { " " }
+    state = if listing.is_raised { "raised" } else { "" }
+    number = "{at + 1}".pad_start(digits)
+    line = "{marker} {number}  {kite.name.pad_end(18)}{kite.weather.name.pad_end(7)}{state}"
+    lines.push(line.trim_end())
+  }
+
+  lines.join("\n")
+}
+
+pub fn no_such_kite_line(count: Int) -> Text { "The kites are numbered from 1 to {count}." }
 
 pub fn view(frame: Frame, scene: Scene, has_color: Bool) -> Text {
   arrows: List<Arrow> = if scene.flex() is some(flex) { picture.arrows_for(flex) } else { [] }
@@ -145,6 +230,17 @@ pub fn hint_line(hint: Hint) -> Text {
     :remove(span) => "These braces can't all stay. Try remove {span.name()}."
   }
 }
+
+// The reply to a line that would have lashed or removed these spans.
+pub fn refused(reason: Str, spans: [Span]) -> Text {
+  if spans.size > 1 { paragraph("{reason} Nothing was changed.") } else { reason }
+}
+
+pub fn no_pole_line(span: Span) -> Text { "There's no pole on {span.name()}." }
+
+pub fn no_brace_line(span: Span) -> Text { "There's no brace on {span.name()}." }
+
+pub fn fixed_pole_line(span: Span) -> Text { "{span.name()} is a fixed pole." }
 
 pub fn repeat_line(span: Span) -> Text { "{span.name()} is named twice." }
 

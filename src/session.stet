@@ -8,7 +8,7 @@ import ./geometry { Span }
 import ./kite { Kite, Painting }
 import ./maker
 import ./scene { Focus, Scene }
-import ./screen
+import ./screen { Listing }
 import ./solver
 import ./verdict { judge }
 
@@ -24,6 +24,8 @@ fn Attempt.new(take kite: Kite, design: Design?) -> Attempt {
   frame = Frame.new(kite)
   Attempt { handed_out: frame.kite, frame, design }
 }
+
+fn Attempt.is_raised(self) -> Bool { judge(@frame) is :ready }
 
 // There's an attempt for each kite, so that a player can leave one and come back to it.
 pub type Session {
@@ -75,9 +77,7 @@ pub fn Session.new(has_color: Bool) -> Session {
   Session { attempts: kites.map(kite => Attempt.new(kite, none)), has_color }
 }
 
-pub fn Session.welcome(self) -> Text {
-  "BRACE THE GIANT KITE\nType help for the rules and commands, or spans to measure the kite.\n\n{@look()}"
-}
+pub fn Session.welcome(self) -> Text { "{screen.banner}\n\n{@look()}" }
 
 pub fn Session.respond(edit self, line: Str) -> Text {
   claim keeps_other_kites(old self, self)
@@ -92,36 +92,35 @@ pub fn Session.respond(edit self, line: Str) -> Text {
     else => @attempts.size == (old @attempts).size
   }
 
-  typed = Command.parse(line)
-    else return "I didn't follow that. Type two letters, such as AC, to lash a brace, or type help."
+  typed = Command.parse(line) else return screen.not_understood
 
   match typed {
     :lash(spans) => @lash(spans)
     :remove(spans) => @remove(spans)
     :paint(painting) => @paint(painting)
-    :misspelled_paint => command.how_to_paint
+    :misspelled_paint => screen.how_to_paint
     :undo => @undo()
     :reset => @change_to(Frame.new(@attempts[@at].handed_out))
     :spans => screen.span_list(@frame())
     :flex => @show(@scene().next_focus())
     :snap(pole) if @frame().poles().has(pole) => @show(Focus { snapped: pole })
-    :snap(span) => "There's no pole on {span.name()}."
+    :snap(span) => screen.no_pole_line(span)
     :exact => screen.exact_table(@frame().kite, @scene())
     :plan => screen.plan(@attempts[@at].handed_out)
     :hint => screen.hint_line(solver.hint(@frame()))
     :look => @go_to(@at)
-    :kites => @list_kites()
+    :kites => screen.kite_list(@listings(), @at)
     :kite(number) if 1 <= number <= @attempts.size => @go_to(number - 1)
-    :kite(_) => "The kites are numbered from 1 to {@attempts.size}."
+    :kite(_) => screen.no_such_kite_line(@attempts.size)
     :next if @at + 1 < @attempts.size => @go_to(@at + 1)
-    :next => "This is the last kite. Type kites to see them all, or new for another."
+    :next => screen.no_next_kite
     :new(design) => @ask_for(design)
     :another => @ask_for(@next_design())
-    :misspelled_new => command.how_to_ask
-    :help => command.help
+    :misspelled_new => screen.how_to_ask
+    :help => screen.help
     :quit => {
       @is_over = true
-      "You raised {@raised_count()} of the {@attempts.size} kites."
+      screen.farewell(@raised_count(), @attempts.size)
     }
   }
 }
@@ -130,7 +129,7 @@ fn Session.frame(self) -> read Frame { @attempts[@at].frame }
 
 fn Session.scene(self) -> Scene { Scene.of(@frame(), @focus) }
 
-fn Session.raised_count(self) -> Int { @attempts.count(attempt => judge(attempt.frame) is :ready) }
+fn Session.raised_count(self) -> Int { @attempts.count(attempt => attempt.is_raised()) }
 
 // If one of the spans is refused, none of them is lashed.
 fn Session.lash(edit self, spans: [Span]) -> Text {
@@ -151,7 +150,7 @@ fn Session.lash(edit self, spans: [Span]) -> Text {
       frame.uses.has(other) == (has_brace(self, other) or spans[..at].has(other))
     }
 
-    if spans[..at].has(span) { return refused(screen.repeat_line(span), spans) }
+    if spans[..at].has(span) { return screen.refused(screen.repeat_line(span), spans) }
     prove every fuller: Frame {
       if shows_room(@frame(), spans, fuller) { can_lash(frame, span) }
     } by {
@@ -159,7 +158,7 @@ fn Session.lash(edit self, spans: [Span]) -> Text {
     }
 
     frame.lash(span) catch refusal {
-      return refused(screen.refusal_line(frame.kite, spans[..at], span, refusal), spans)
+      return screen.refused(screen.refusal_line(frame.kite, spans[..at], span, refusal), spans)
     }
   }
 
@@ -178,16 +177,12 @@ fn Session.remove(edit self, spans: [Span]) -> Text {
 
   var frame = copy @frame()
   for at, span in spans {
-    if spans[..at].has(span) { return refused(screen.repeat_line(span), spans) }
-    if frame.kite.fixed.has(span) { return refused("{span.name()} is a fixed pole.", spans) }
-    if not frame.unlash(span) { return refused("There's no brace on {span.name()}.", spans) }
+    if spans[..at].has(span) { return screen.refused(screen.repeat_line(span), spans) }
+    if frame.kite.fixed.has(span) { return screen.refused(screen.fixed_pole_line(span), spans) }
+    if not frame.unlash(span) { return screen.refused(screen.no_brace_line(span), spans) }
   }
 
   @change_to(frame)
-}
-
-fn refused(reason: Str, spans: [Span]) -> Text {
-  if spans.size > 1 { screen.paragraph("{reason} Nothing was changed.") } else { reason }
 }
 
 fn Session.paint(edit self, painting: Painting) -> Text {
@@ -221,7 +216,7 @@ fn Session.undo(edit self) -> Text {
   }
 
   edit attempt = @attempts[@at]
-  attempt.frame = attempt.earlier.pop() else return "There's nothing to undo on this kite."
+  attempt.frame = attempt.earlier.pop() else return screen.nothing_to_undo
   @show(Focus {})
 }
 
@@ -277,33 +272,10 @@ fn Session.show(edit self, focus: Focus) -> Text {
 fn Session.view(self) -> Text {
   scene = @scene()
   text = screen.view(@frame(), scene, @has_color)
-  if scene.verdict is :ready { "{text}\n{@what_next()}" } else { text }
+  if scene.verdict is not :ready { return text }
+  "{text}\n{screen.what_next(@at + 1, @raised_count(), @attempts.size)}"
 }
 
-fn Session.what_next(self) -> Str {
-  if @raised_count() == @attempts.size {
-    return "Every kite is in the sky. The festival is yours. Type new for another."
-  }
-
-  if @at + 1 < @attempts.size {
-    "Type next for the next kite."
-  } else {
-    "Type kites to see which are left, or new for another."
-  }
-}
-
-fn Session.list_kites(self) -> Text {
-  var lines = List<Text>()
-  digits = "{@attempts.size}".size
-  for at, attempt in @attempts {
-    frame = attempt.frame
-    marker = if at == @at { ">" } else { " " }
-    state = if judge(frame) is :ready { "raised" } else { "" }
-    number = "{at + 1}".pad_start(digits)
-    line =
-      "{marker} {number}  {frame.kite.name.pad_end(18)}{frame.kite.weather.name.pad_end(7)}{state}"
-    lines.push(line.trim_end())
-  }
-
-  lines.join("\n")
+fn Session.listings(self) -> List<Listing> {
+  @attempts.map(attempt => Listing { kite: attempt.frame.kite, is_raised: attempt.is_raised() })
 }
