@@ -8,7 +8,7 @@ pub type Command =
   | lash(List<Span>)
   | remove(List<Span>)
   | paint(Painting)
-  | misspelled_paint
+  | invalid_paint  // The words after paint are of the wrong form, or a number is out of range.
   | undo
   | reset
   | spans
@@ -22,8 +22,8 @@ pub type Command =
   | kite(number: Int)
   | next
   | new(Design)
-  | another
-  | misspelled_new
+  | bare_new     // Just the word new, which leaves the design to the game.
+  | invalid_new  // The words after new are of the wrong form, or a number is out of range.
   | help
   | quit
 
@@ -35,7 +35,7 @@ pub fn Command.parse(line: Str) -> Command? {
     ["paint", ..] => if brush.parse(words[1..]) is some(painting) {
       :paint(painting)
     } else {
-      :misspelled_paint
+      :invalid_paint
     }
     ["undo"] => :undo
     ["reset"] => :reset
@@ -48,11 +48,11 @@ pub fn Command.parse(line: Str) -> Command? {
     ["kites"] => :kites
     ["kite", number] => :kite(try number.to_int())
     ["next"] => :next
-    ["new"] => :another
+    ["new"] => :bare_new
     ["new", ..] => if Design.parse(words[1..]) is some(design) {
       :new(design)
     } else {
-      :misspelled_new
+      :invalid_new
     }
     ["help"] | ["?"] => :help
     ["quit"] | ["exit"] => :quit

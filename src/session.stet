@@ -87,8 +87,8 @@ pub fn Session.respond(edit self, line: Str) -> Text {
 
   claim match Command.parse(line) {
     some(:new(design)) => keeps_every_kite(old self, self) and is_playing(self, design)
-    some(:another) => keeps_every_kite(old self, self)
-    some(:misspelled_new | :misspelled_paint) => identical(self, old self)
+    some(:bare_new) => keeps_every_kite(old self, self)
+    some(:invalid_new | :invalid_paint) => identical(self, old self)
     else => @attempts.size == (old @attempts).size
   }
 
@@ -98,7 +98,7 @@ pub fn Session.respond(edit self, line: Str) -> Text {
     :lash(spans) => @lash(spans)
     :remove(spans) => @remove(spans)
     :paint(painting) => @paint(painting)
-    :misspelled_paint => screen.how_to_paint
+    :invalid_paint => screen.how_to_paint
     :undo => @undo()
     :reset => @change_to(Frame.new(@attempts[@at].handed_out))
     :spans => screen.span_list(@frame())
@@ -115,8 +115,8 @@ pub fn Session.respond(edit self, line: Str) -> Text {
     :next if @at + 1 < @attempts.size => @go_to(@at + 1)
     :next => screen.no_next_kite
     :new(design) => @ask_for(design)
-    :another => @ask_for(@next_design())
-    :misspelled_new => screen.how_to_ask
+    :bare_new => @ask_for(@next_design())
+    :invalid_new => screen.how_to_ask
     :help => screen.help
     :quit => {
       @is_over = true
