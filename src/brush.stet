@@ -112,8 +112,5 @@ fn leftmost_painting_met(kite: Kite, disc: Disc) -> Painting? {
 }
 
 fn first_pole_met(frame: Frame, disc: Disc) -> Span? {
-  points = frame.kite.points
-  frame.poles()
-    .filter(pole => disc.is_crossed(points[pole.from], points[pole.to]))
-    .min_by(pole => (pole.from, pole.to))
+  frame.poles().filter(pole => frame.kite.crosses(pole, disc)).min_by(pole => pole.alphabetical())
 }

@@ -1,6 +1,6 @@
 // Whether a new kite is fit to hand out. Nothing here depends on how it was made.
 import ./frame { Frame, poles_of, room_for_the_rest }
-import ./geometry { Disc, Span, touches }
+import ./geometry { Disc, Span, poles_at, touches }
 import ./kite { Kite, Painting }
 import ./rigidity { is_stiff }
 import ./solver { finish, has_other_answer, is_other_answer }
@@ -121,7 +121,7 @@ fn is_well_painted(kite: Kite) -> Bool {
       and disc.radius >= least_radius
       and disc.is_inside_ring()
       and not kite.paintings[..at].any(other => disc.meets(other.disc))
-      and not kite.fixed.any(pole => disc.is_crossed(kite.points[pole.from], kite.points[pole.to]))
+      and not kite.fixed.any(pole => kite.crosses(pole, disc))
     if not is_good { return false }
   }
 
@@ -139,7 +139,7 @@ fn has_near_miss(answer: Frame) -> Bool {
     }
   }
 
-  enough = if answer.kite.weather is :storm { 3 } else { 2 }
+  enough = answer.kite.weather.poles_per_joint()
   for brace in answer.braces() {
     var fewer = copy answer
     _ = fewer.unlash(brace)
@@ -163,8 +163,4 @@ fn has_at_each_joint(kite: Kite, poles: [Span], least: Int) -> Bool {
   }
 
   true
-}
-
-pub fn poles_at(poles: [Span], joint: Int) -> Int {
-  poles.count(pole => pole.from == joint or pole.to == joint)
 }

@@ -21,7 +21,20 @@ pub fn letter(joint: Joint) -> Char { Char(u8(Int('A') + joint)) }
 
 pub fn Span.name(self) -> Text { "{letter(@from)}{letter(@to)}" }
 
+// A key that sorts spans by their names.
+pub fn Span.alphabetical(self) -> (Int, Int) { (@from, @to) }
+
+// The claims use this, and the code uses `has_end`, so that one slip can't change both.
 pub spec fn Span.ends_at(self, joint: Int) -> Bool { @from == joint or @to == joint }
+
+pub fn Span.has_end(self, joint: Int) -> Bool {
+  claim result == @ends_at(joint)
+
+  @from == joint or @to == joint
+}
+
+// How many of the poles end at the joint.
+pub fn poles_at(poles: [Span], joint: Int) -> Int { poles.count(pole => pole.has_end(joint)) }
 
 // Reads two different letters, in either order and either case.
 pub fn Span.parse(word: Str) -> Span? {

@@ -3,8 +3,18 @@ import ./geometry {
   Disc, Length, Point, Span, all_spans, are_in_line, length_needed, ring_radius, touches,
 }
 
-// A storm kite has to stay stiff after losing any one pole.
 pub type Weather = calm | storm
+
+// A storm kite has to stay stiff after losing any one pole.
+pub fn Weather.poles_lost(self) -> Int {
+  match self {
+    :calm => 0
+    :storm => 1
+  }
+}
+
+// A joint needs two poles that last, or it can swing.
+pub fn Weather.poles_per_joint(self) -> Int { 2 + @poles_lost() }
 
 pub data Painting { name: Text, disc: Disc }
 
@@ -47,8 +57,12 @@ pub fn ring_place(number: Int) -> Point {
 
 pub fn Kite.length(self, span: Span) -> Int { length_needed(@points[span.from], @points[span.to]) }
 
+pub fn Kite.crosses(self, span: Span, disc: Disc) -> Bool {
+  disc.is_crossed(@points[span.from], @points[span.to])
+}
+
 pub fn Kite.painting_across(self, span: Span) -> read Painting? {
-  @paintings.first_where(painting => painting.disc.is_crossed(@points[span.from], @points[span.to]))
+  @paintings.first_where(painting => @crosses(span, painting.disc))
 }
 
 // The spans that have no fixed pole and are clear of the paint, shortest first.

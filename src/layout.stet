@@ -56,7 +56,7 @@ pub fn paint_across(edit rng: Rng, kite: Kite, spans: [Span]) -> Painting? {
   for _ in 0..500 {
     center = Point { x: rng.below(105) - 52, y: rng.below(105) - 52 }
     disc = Disc { center, radius: least_radius + rng.below(20) }
-    if spans.any(span => crosses(kite, span, disc)) and has_room(kite, disc) {
+    if spans.any(span => kite.crosses(span, disc)) and has_room(kite, disc) {
       return Painting { name: subject(edit rng, disc, kite.paintings), disc }
     }
   }
@@ -68,17 +68,13 @@ fn has_room(kite: Kite, disc: Disc) -> Bool {
   wider = widened(disc, margin)
   wider.is_inside_ring()
     and not kite.paintings.any(other => wider.meets(widened(other.disc, margin)))
-    and not kite.fixed.any(pole => crosses(kite, pole, wider))
+    and not kite.fixed.any(pole => kite.crosses(pole, wider))
     and not all_spans(kite.points.size).any(span => grazes(kite, span, disc))
 }
 
 // Whether the span is within a hand of the disc's edge, where either verdict would look wrong.
 fn grazes(kite: Kite, span: Span, disc: Disc) -> Bool {
-  crosses(kite, span, widened(disc, 1)) and not crosses(kite, span, widened(disc, -1))
-}
-
-fn crosses(kite: Kite, span: Span, disc: Disc) -> Bool {
-  disc.is_crossed(kite.points[span.from], kite.points[span.to])
+  kite.crosses(span, widened(disc, 1)) and not kite.crosses(span, widened(disc, -1))
 }
 
 fn widened(disc: Disc, hands: Int) -> Disc { Disc { ..disc, radius: disc.radius + hands } }

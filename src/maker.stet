@@ -4,9 +4,9 @@
 // their kites. So this uses only whole numbers, and the calls of `random` that no release alters.
 import random { Rng }
 import ./design { Design }
-import ./fairness { is_fair, keeps_the_rules, poles_at }
+import ./fairness { is_fair, keeps_the_rules }
 import ./frame { Frame }
-import ./geometry { Length, Span }
+import ./geometry { Length, Span, poles_at }
 import ./kite { Kite }
 import ./layout { shows_its_names }
 import ./rigidity { flexes }
@@ -65,7 +65,7 @@ fn bare_kite(edit rng: Rng, design: Design) -> Kite {
   points = layout.scatter_points(edit rng, design.point_count)
 
   // With its braces, the frame has as few poles as any that's ready.
-  pole_count = 2 * points.size - 3 + Int(design.weather is :storm)
+  pole_count = 2 * points.size - 3 + design.weather.poles_lost()
   fixed = layout.scatter_poles(edit rng, points, pole_count - points.size / 2)
 
   // allow(slow-guard): a kite has at most 16 fixed poles to check.
@@ -92,12 +92,13 @@ fn is_one_piece(kite: Kite) -> Bool {
 // A quick guess at the shortest braces that would make the kite ready. In a storm, they go to
 // the joints that lack a third pole.
 fn likely_braces(kite: Kite) -> List<Span>? {
+  enough = kite.weather.poles_per_joint()
   var open = kite.clear_spans(), poles = copy kite.fixed
   for _ in 0..kite.points.size / 2 {
     brace = try match kite.weather {
       :calm => first_to_resist(kite, poles, open)
       :storm =>
-        open.min_by(span => [span.from, span.to].count(joint => poles_at(poles, joint) >= 3))
+        open.min_by(span => [span.from, span.to].count(joint => poles_at(poles, joint) >= enough))
     }
 
     open.retain(span => span != brace)

@@ -189,7 +189,7 @@ pub fn plan(kite: Kite) -> Text {
   var lines: List<Text> = ["{kite.name}, for {weather}."]
   lines.push("Places are in hands, right and up from the middle.")
   for joint, point in kite.points { lines.push("  {letter(joint)} at {place(point)}") }
-  lines.push(paragraph("Fixed poles: {names(kite.fixed.sorted_by(pole => (pole.from, pole.to)))}"))
+  lines.push(paragraph("Fixed poles: {names(kite.fixed.sorted_by(pole => pole.alphabetical()))}"))
   if kite.paintings.is_empty() { lines.push("Paint: none") }
   for painting in kite.paintings.sorted_by(each => each.left_to_right()) {
     disc = painting.disc

@@ -1,7 +1,7 @@
 // Searches for a way to finish a frame, for hints. At each step it finds one thing that's wrong,
 // and tries each brace that would help with that, since every answer must have one of them.
 import ./frame { Frame, can_lash, extra_braces, is_part_of, poles_of, room_for_the_rest }
-import ./geometry { Joint, Point, Span }
+import ./geometry { Point, Span, poles_at }
 import ./rigidity {
   Flex, Poles, flexes, is_flex, is_stiff, is_unresisted, lacks_poles, stretch,
   two_poles_at_each_joint,
@@ -194,10 +194,11 @@ fn remedies(frame: Frame, open: [Span]) -> List<Span>? {
 
   (points, poles) = (frame.kite.points, frame.poles())
   spares = frame.spares_left().size
-  to_lose = if frame.kite.weather is :storm { 1 } else { 0 }
+  weather = frame.kite.weather
 
-  // Each joint needs two poles that last, and a spare has only two ends.
-  lacks = List.filled_by(points.size, joint => max(2 + to_lose - touching(poles, joint).size, 0))
+  // Each joint needs enough poles, and a spare has only two ends.
+  lacks =
+    List.filled_by(points.size, joint => max(weather.poles_per_joint() - poles_at(poles, joint), 0))
   proof too_few_ends(frame, open, lacks)
   if lacks.sum() > 2 * spares { return [] }
   var choices = List<List<Span>>()
@@ -208,7 +209,7 @@ fn remedies(frame: Frame, open: [Span]) -> List<Span>? {
     }
 
     proof a_pole_must_end_here(frame, open, joint)
-    if lack > 0 { choices.push(touching(open, joint)) }
+    if lack > 0 { choices.push(open.filter(span => span.has_end(joint))) }
   }
 
   if not choices.is_empty() { return shortest(choices) }
@@ -218,10 +219,14 @@ fn remedies(frame: Frame, open: [Span]) -> List<Span>? {
   if not ways.is_empty() {
     proof a_pole_must_resist(frame, open, none, poles, ways)
     proof too_many_ways(frame, open, ways.size)
-    return if ways.size + to_lose > spares { [] } else { resisting(points, ways, open) }
+    return if ways.size + weather.poles_lost() > spares {
+      []
+    } else {
+      resisting(points, ways, open)
+    }
   }
 
-  if to_lose == 0 { return none }
+  if weather is :calm { return none }
   for lost in poles {
     after_loss = flexes(points, without(poles, lost))
     proof a_pole_must_resist(frame, open, lost, poles.filter(pole => pole != lost), after_loss)
@@ -229,12 +234,6 @@ fn remedies(frame: Frame, open: [Span]) -> List<Span>? {
   }
 
   none
-}
-
-fn touching(spans: [Span], joint: Joint) -> List<Span> {
-  claim result == spans.filter(span => span.ends_at(joint))
-
-  spans.filter(span => span.from == joint or span.to == joint)
 }
 
 // The spans that resist whichever of these flexes is hardest to stop.
