@@ -1,4 +1,7 @@
 // Whether a new kite is fit to hand out. Nothing here depends on how it was made.
+//
+// A design has to give the same kite in every version (NOTES.md, rule 7), and gets the first draft
+// that passes. So accepting more kites here, or fewer, would change players' kites.
 import ./frame { Frame, poles_of, room_for_the_rest }
 import ./geometry { Disc, Span, poles_at, touches }
 import ./kite { Kite, Painting }

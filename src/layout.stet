@@ -1,4 +1,8 @@
 // Places a new kite's points, poles and paint at random, far enough apart to read in the picture.
+//
+// A design has to give the same kite in every version (NOTES.md, rule 7). Changing a number or a
+// condition here, the list of subjects or the order of the random draws would change players'
+// kites.
 import big { Integer }
 import random { Rng }
 import ./fairness { least_radius }
@@ -86,7 +90,9 @@ fn subject(edit rng: Rng, disc: Disc, others: [Painting]) -> Text {
   names[rng.below(names.size)]
 }
 
-// Whether the arrows in a loose kite's first picture all miss its paintings' names.
+// Whether the arrows in a loose kite's first picture all miss its paintings' names. The picture
+// doesn't rely on this, since it lists any name that it can't draw. But this and `aims_at` have to
+// stay exactly as they are: a draft that they refuse would otherwise become its design's kite.
 pub fn shows_its_names(kite: Kite) -> Bool {
   flex = clearest_flexes(kite.points, kite.fixed)[0]
   flex.moving_joints().all(

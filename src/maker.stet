@@ -2,6 +2,7 @@
 //
 // Players pass designs to each other, and any change to what's drafted or accepted would change
 // their kites. So this uses only whole numbers, and the calls of `random` that no release alters.
+// The same goes for all that it calls, down to the order of `Kite.clear_spans` and of the flexes.
 import random { Rng }
 import ./design { Design }
 import ./fairness { is_fair, keeps_the_rules }

@@ -4,11 +4,14 @@ import ./geometry { Span }
 import ./rigidity { Flex, are_the_ways, clearest_flexes, is_flex, is_stiff }
 import ./verdict { Verdict, are_weak_poles, is_ready, judge, without }
 
-// What the player asked to see: a pole to imagine broken, and how many flexes to pass over.
-pub data Focus { snapped: Span? = none, turn: Size = 0 }
+// What the player asked to see. `snapped` is a pole to imagine broken. `choice` picks the way to
+// flex that's drawn. On a fragile frame with no pole snapped, it also picks the weak pole that's
+// lost. In both lists it counts from 0, and wraps around at the end.
+pub data Focus { snapped: Span? = none, choice: Size = 0 }
 
-// `ways` are the flexes of the frame without its `lost` pole, if there is one.
-pub data Scene { verdict: Verdict, lost: Span?, ways: List<Flex>, turn: Size }
+// `ways` are the flexes of the frame without its `lost` pole, if there is one, and `choice` is
+// the focus's.
+pub data Scene { verdict: Verdict, lost: Span?, ways: List<Flex>, choice: Size }
 
 spec fn poles_but(frame: Frame, lost: Span?) -> [Span] {
   poles_of(frame).filter(pole => pole != lost)
@@ -31,9 +34,9 @@ pub fn Scene.of(frame: Frame, focus: Focus) -> Scene {
   }
 
   verdict = judge(frame)
-  lost = focus.snapped else weak_pole(verdict, focus.turn)
+  lost = focus.snapped else weak_pole(verdict, focus.choice)
   ways = clearest_flexes(frame.kite.points, standing_poles(frame, lost))
-  Scene { verdict, lost, ways, turn: focus.turn }
+  Scene { verdict, lost, ways, choice: focus.choice }
 }
 
 // The flex to draw.
@@ -44,18 +47,18 @@ pub fn Scene.flex(self) -> read Flex? {
     @ways.is_empty()
   }
 
-  if @ways.is_empty() { none } else { @ways[@turn % @ways.size] }
+  if @ways.is_empty() { none } else { @ways[@choice % @ways.size] }
 }
 
 // What to show after this: a fragile frame's next weak pole, or else the next way to flex.
 pub fn Scene.next_focus(self) -> Focus {
-  :fragile(weak) = @verdict else return Focus { snapped: @lost, turn: @turn + 1 }
+  :fragile(weak) = @verdict else return Focus { snapped: @lost, choice: @choice + 1 }
   shown = weak.find_where(pole => pole == @lost) else return Focus {}
-  Focus { turn: shown + 1 }
+  Focus { choice: shown + 1 }
 }
 
-fn weak_pole(verdict: Verdict, turn: Size) -> Span? {
-  if verdict is :fragile(weak) { weak[turn % weak.size] } else { none }
+fn weak_pole(verdict: Verdict, choice: Size) -> Span? {
+  if verdict is :fragile(weak) { weak[choice % weak.size] } else { none }
 }
 
 fn standing_poles(frame: Frame, lost: Span?) -> List<Span> {

@@ -161,7 +161,7 @@ fn flex_line(scene: Scene, arrows: [Arrow]) -> Text {
   match scene.ways.size {
     0 => "{subject} would still be stiff."
     1 => "{subject} can shift in one way: {moves}"
-    count => "{subject} can shift in {count} ways. This is way {scene.turn % count + 1}: {moves}"
+    count => "{subject} can shift in {count} ways. This is way {scene.choice % count + 1}: {moves}"
   }
 }
 

@@ -55,7 +55,7 @@ fn any_painted_frame(edit rng: Rng) -> Frame {
 
 fn any_scene(edit rng: Rng, frame: Frame) -> Scene {
   snapped: Span? = if rng.below(2) == 0 { rng.choice(frame.poles()) } else { none }
-  Scene.of(frame, Focus { snapped, turn: rng.below(6) })
+  Scene.of(frame, Focus { snapped, choice: rng.below(6) })
 }
 
 fn is_lowercase(mark: Char) -> Bool { mark is 'a'..='z' }

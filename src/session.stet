@@ -199,9 +199,17 @@ fn Session.paint(edit self, painting: Painting) -> Text {
   @change_to(painted)
 }
 
+// Braces and paintings are all that a player can change, so two frames of one kite differ in
+// nothing else.
+fn has_same_work(a: Frame, b: Frame) -> Bool {
+  a.uses == b.uses and a.kite.paintings == b.kite.paintings
+}
+
+// A line that changes nothing, such as a second reset, adds no step, or undo would seem to do
+// nothing.
 fn Session.change_to(edit self, take frame: Frame) -> Text {
   edit attempt = @attempts[@at]
-  if frame.uses != attempt.frame.uses or frame.kite.paintings != attempt.frame.kite.paintings {
+  if not has_same_work(frame, attempt.frame) {
     attempt.earlier.push(replace(edit attempt.frame, frame))
   }
 
