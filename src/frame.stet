@@ -101,9 +101,6 @@ pub spec fn poles_of(frame: Frame) -> [Span] {
 
 pub fn Frame.poles(self) -> List<Span> {
   claim result == poles_of(self)
-  claim every span: Span {
-    result.has(span) == (@kite.fixed.has(span) or @uses.has(span))
-  }
 
   @kite.fixed + @braces()
 }

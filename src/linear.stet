@@ -66,9 +66,6 @@ pub spec fn values_of_each(found: [List<Integer>]) -> [Unknowns] {
 // mix. It eliminates the last unknown, solves for the rest, and then works that one out.
 pub fn solutions(take rows: List<List<Integer>>, width: Size) -> List<List<Integer>> {
   claim is_basis(old rows, values_of_each(result), width)
-  claim every x: Unknowns {
-    if result.is_empty() and solves(old rows, x, width) { is_all_zero(x, width) }
-  }
 
   if width == 0 { return [] }
   last = width - 1

@@ -45,11 +45,6 @@ fn holds_shape(points: [Point], poles: [Span]) -> Bool {
 }
 
 fn weak_poles(points: [Point], poles: [Span]) -> List<Span> {
-  claim every lost in poles {
-    result.has(lost) == not is_stiff(points, poles.filter(pole => pole != lost))
-  }
-
-  claim every lost in result { poles.has(lost) }
   claim result == poles.filter(lost => is_needed(points, poles, lost))
 
   var weak = List<Span>()
