@@ -1,11 +1,11 @@
 // Draws a frame, and arrows for a flex. Drawing uses floats, but it decides nothing.
 import big { Integer }
 import math { tau }
+import ./arrowheads { Shaft, head_places }
 import ./canvas { Canvas, Dot, Ink, Place }
 import ./frame { Frame }
 import ./geometry { Disc, Joint, Point, Span, letter, ring_radius }
 import ./kite { Painting }
-import ./arrowheads { Shaft, head_places }
 import ./rigidity { Flex }
 
 // There's room around the ring for the longest arrows.
@@ -13,6 +13,7 @@ const columns = 57
 const rows = 27
 const middle = canvas.middle_dot(columns, rows)
 const dots_per_hand = 0.6
+const paper_edge = List.filled_by(48, step => place_on_ring(tau * F64(step) / 48.0))
 
 const edge_mark = '.'
 const shading_mark = '░'
@@ -46,7 +47,7 @@ pub data Picture { sheet: Canvas, unnamed: List<Painting> }
 pub fn draw(frame: Frame, arrows: [Arrow], lost: Span?) -> Picture {
   var sheet = Canvas.new(columns, rows)
   points = frame.kite.points
-  draw_paper_edge(edit sheet)
+  for place in paper_edge { sheet.put(place, edge_mark, :paper) }
   for painting in frame.kite.paintings { draw_shading(edit sheet, painting.disc) }
   for pole in frame.poles() {
     if pole != lost {
@@ -74,16 +75,9 @@ fn draw_marks(edit sheet: Canvas, points: [Point], arrows: [Arrow], lost: Span?)
   for joint, place in letters { sheet.put(place, letter(joint), :joint) }
 }
 
-fn draw_paper_edge(edit sheet: Canvas) {
+fn place_on_ring(angle: F64) -> Place {
   radius = F64(ring_radius) * dots_per_hand
-  for step in 0..48 {
-    angle = tau * F64(step) / 48.0
-    sheet.put(
-      dot_from_middle(radius * angle.cos(), radius * angle.sin()).place(),
-      edge_mark,
-      :paper,
-    )
-  }
+  dot_from_middle(radius * angle.cos(), radius * angle.sin()).place()
 }
 
 fn draw_shading(edit sheet: Canvas, disc: Disc) {
