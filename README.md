@@ -1,20 +1,85 @@
 # Brace the Giant Kite
 
-A structure puzzle for the terminal: lash a few bamboo poles across a great round kite, so that no
-part of its frame can flex. Each of its twelve kites has a ring of lashing points, some fixed poles
-and a bundle of spares, and most have paint that no pole may cross. Arrows show how the joints can
-still shift. The last five are storm kites, which must stay stiff after losing any one pole. It
-also makes new kites on demand, and lets you paint any kite.
+This is a structure puzzle for the terminal. Before a great round festival kite can be raised, its
+frame has to hold its shape. You lash spare bamboo poles across it, and the program works out exactly
+whether any part can still flex, and draws arrows to show how. It comes with twelve kites, makes new
+ones on demand, and lets you paint any of them.
 
-## Playing
+## Starting the game
+
+Build the program, and then run it:
 
     stet build
     tmp/main
 
 It reads and prints whole lines, and wants a UTF-8 terminal of 80 columns and about 35 rows.
-`--no-color` turns the color off. You can also pipe moves in:
+`--no-color` turns the color off.
 
-    printf 'AC\nnext\nspans\nhint\n' | tmp/main
+## How to brace a kite
+
+A kite has a ring of lettered lashing points, some fixed poles between them, and a bundle of spares.
+Type two letters, such as `AC`, to lash a spare between those points as a *brace*. The kite goes up as
+soon as it's *stiff*, which means that none of its points can shift. The last five of the twelve are
+storm kites, which must also stay stiff after losing any one pole.
+
+Lengths are measured in *hands*, the game's only unit, and the ring is 130 hands across. A spare can
+be used once, on any *span* between two points that's no longer than it is. No pole may cross the
+paint. Poles swivel at their ends, and aren't tied where they cross each other.
+
+You can type your moves or pipe them in. This goes to the second kite, braces it from A to C, and
+shows the last reply:
+
+    $ printf 'kite 2\nAC\n' | tmp/main | tail -n 27
+                              . A  .
+                         . . ⢀⠤⠊⠁⡋⠢⢄ .  .
+                    . .   ⢀⠤⠊⠁   ⠐⡀ ⠉⠢⢄   . .
+                  .    ⢀⠤⠊⠁       ⢂    ⠉⠢⢄    .
+                 .  ⢀⠤⠊⠁           ⡂      ⠉⠢⢄   .
+               . ⢀⠤⠊⠁              ⠐⡀        ⠉⠢⢄ .
+              E⠤⠊⠁            ░░░░░ ⢂           ⠉⠢B
+              ⠈••             ░star░ ⡂            ⡎
+             . ⢱ ↘              ░░   ⠐⡀          ⢰⠁.
+             .  ⡇                     ⢂          ⡇  .
+             .  ⠸⡀                    ⠐⡀        ⡸   .
+             .   ⢇                     ⢐       ⢀⠇   .
+                 ⠘⡄                     ⢂      ⡸
+             .    ⢣                     ⠐⡀    ⢠⠃   .
+              .   ⠘⡄                     ⢐    ⡜   .
+               .   ⢱                      ⢂  ⢰⠁  .
+                 . ⠈⡆                     ⠐⡀ ⡎  .
+                  . ⢸                      ⢐⢸ .
+                    .D⠒⠒⠒⠒⠒⠒⠒⠒⠒⠒⠒⠒⠒⠒⠒⠒⠒⠒⠒⠒⠒⠒C
+                     • . .              . .
+                     •     .  . .  . .
+                     ↓
+
+    Spares: [125 on AC] 125
+    The frame flexes.
+    It can shift in one way: D↓ E↘
+
+| Mark | What it means |
+|-|-|
+| `A` to `E` | These are the lashing points, which are also called joints. |
+| `. . .` | This is the ring, at the edge of the kite's paper. It isn't a pole, and holds nothing. |
+| A solid line, as from D to C | This is a fixed pole. |
+| A dotted line, as from A to C | This is one of your braces. |
+| `░star░` | This is a painting, with its name. |
+| `••↘` | This arrow shows which way a point can shift. The faster it moves, the longer its arrow. |
+| `× × ×` | This is a pole that's imagined broken, after `snap` or in a storm. There's none here. |
+| `[125 on AC] 125` | One spare of 125 hands is on AC, and another is still in the bundle. |
+
+The brace has made a stiff triangle of A, B and C, but D and E can still shift. A second brace, from A
+to D, finishes the job:
+
+    $ printf 'kite 2\nAC\nAD\n' | tmp/main | tail -n 4
+    Spares: [125 on AC] [125 on AD]
+    The frame holds. The ropes tighten, the crowd roars, and up it goes!
+    Type next for the next kite.
+
+Counting poles isn't enough. The points lie exactly on one circle, where some frames flex that would
+be stiff almost anywhere else. The third kite has an example.
+
+### Commands
 
 | Type | To |
 |-|-|
@@ -33,10 +98,7 @@ It reads and prints whole lines, and wants a UTF-8 terminal of 80 columns and ab
 | `new storm 9 417` | make a kite with that weather, number of points and pattern, or go back to it |
 | `look`, `help`, `quit` | draw the kite again, list the commands, or leave |
 
-Counting poles isn't enough. The points lie exactly on one circle, where some frames flex that would
-be stiff almost anywhere else. The third kite has an example.
-
-## New kites
+### New kites
 
 `new storm 9 417` names a weather (`calm` or `storm`), 6 to 12 points and a pattern from 1 to 999999.
 The same three always give the same kite, so you can come back to one or pass it to a friend. It
@@ -44,8 +106,9 @@ joins the end of the list until the game ends. A bare `new` takes the next patte
 Each has exactly one answer, and where the picture is crowded, `plan` lists its points, poles, paint
 and bundle.
 
-A kite should come within five seconds. These times were measured in January 2027, from starting the
-program to its end, on patterns spread evenly from 1 to 999999, with four runs at once on four cores.
+A new kite should come within five seconds. These times were measured in January 2027, from starting
+the program to its end, on patterns spread evenly from 1 to 999999, with four runs at once on four
+cores.
 
 | Kites | Patterns timed | Median | Slowest |
 |-|-|-|-|
@@ -55,7 +118,7 @@ program to its end, on patterns spread evenly from 1 to 999999, with four runs a
 
 A pattern is given up after 10,000 drafts, which take about 3 s for a storm kite of 12 points.
 
-## Painting
+### Painting
 
 `paint heart 20 0 12` adds a round painting named heart, with its center at (20, 0), measured as in
 `plan`, and a radius of 12. A name has 1 to 9 letters from a to z, the center's numbers run from -65
@@ -69,105 +132,94 @@ also leave some way to brace the kite from its bundle, so The Diamond can't be p
 A painting's name is drawn whole or not at all. If a pole, an arrow or another mark or name is in its
 way, it's listed under the picture after "Not named in the picture:", and comes back when there's room.
 
-## How sure it is
+## What's proved, and what's only tested
 
-The proofs cover any kite and any position, and not just the twelve kites here. They're about what
-the program works out and, but for where arrowheads go, stop before that's put into words and
-pictures. They don't show that a reply always comes: that the game never crashes or hangs is only
-tested.
+The proofs cover what the program works out, for any kite and any position. They don't cover reading
+your commands, or putting the results into words and pictures, and they don't show that the game never
+crashes or hangs. Those things are only tested.
 
 Below, a kite is *ready* when it can be raised, and an *answer* is a set of braces from its bundle
 that makes it ready.
 
-**Proved of stiffness**
-- A calm kite is judged ready just when it's stiff: every small motion that no pole resists leaves
-  its shape unchanged. A storm kite is ready just when it's also stiff without each one of its poles.
-- The poles that a storm kite "can't afford to lose" are exactly those that it would flex without.
-- Each flex changes the frame's shape, and no pole resists it.
-- When a frame "can shift in N ways", none of them is a repeat or a mix of the others, and every
-  motion that the poles allow changes the shape just as some mix of them does.
+### Proved
 
-**Proved of braces**
-- Each brace has a spare of its own that is long enough, and no brace doubles another pole.
-- No brace touches the paint.
-- A brace is refused just when its span doesn't exist, has a pole, touches the paint or is too long
-  for every spare that's left, and the reason that's given is true. In a line of several, the spans
-  before it count as lashed.
-- A brace takes the shortest unused spare that reaches. The same braces leave the same spares,
-  whatever the order of play. If a brace is refused for want of a spare, no other way of sharing out
-  the bundle would have fitted it.
-- Taking a brace off removes just that one. The others stay on, though they may change spares.
-- A line that lashes or removes braces either changes nothing, or does all that it names as one step.
-- Unless it names a span twice, a line of new braces is accepted if they all fit beside those that
-  are on, and a removal is accepted if its braces are all on.
-- Undo goes back exactly one step. No line changes any kite but the one in play.
+- **The verdict is right.** A kite is judged stiff just when every small motion that no pole resists
+  leaves its shape unchanged. A calm kite is ready just when it's stiff, and a storm kite just when
+  it's also stiff without each one of its poles. The poles that it "can't afford to lose" are exactly
+  those that it would flex without.
+- **Each flex is real.** It changes the frame's shape, and no pole resists it. When a frame "can shift
+  in N ways", none is a mix of the others, and their mixes give every change of shape that it allows.
+- **A brace is refused only for a true reason.** It's refused just when its span doesn't exist, has a
+  pole, touches the paint or is too long for every spare that's left. Earlier spans in the same line
+  count as lashed. No brace ever touches the paint or doubles another pole.
+- **Each brace has a spare of its own.** It takes the shortest unused spare that reaches, and the
+  same braces leave the same spares in any order of play. If no spare fits a brace, no other way of
+  sharing out the bundle would have fitted it. Taking one brace off leaves the others on.
+- **A line of braces is carried out as one step, or not at all.** Unless it names a span twice, it's
+  accepted if its new braces all fit, or if those that it removes are all on. Undo goes back exactly
+  one step. No line changes any kite but the one in play, or the copy of a kite as it was handed out.
+- **Each hint is right.** A hint says that nothing more is needed just when the kite is ready. A
+  brace that it suggests is accepted, and you can then finish with none coming off. It asks for one to
+  come off just when you can't finish with them all. It names one that some answer does without, and
+  if taking off a single brace would be enough, that one will do.
+- **Painting never spoils a kite.** A painting is accepted just when it's inside the ring, touches no
+  painting, touches no pole and leaves an answer. It's then one step to undo, and changes no pole,
+  brace or spare. Otherwise nothing changes, and the first of those conditions to fail is the reason.
+  That names the leftmost painting touched (the higher on a tie), or the first pole in the alphabet.
+- **`new` disturbs nothing.** It changes no listed kite, braces or undo steps. It goes back to a kite
+  that's listed, or else adds one that depends on nothing but its weather, points and pattern.
+- **Each arrowhead is given a character of its own,** at most two from its arrow's tip. None is given
+  a letter's, and they never take every × of a snapped pole.
 
-**Proved of hints**
-- A hint says that nothing more is needed just when the kite is ready.
-- A brace that it suggests is accepted, and the kite can then be finished with none coming off.
-- It asks for a brace to come off just when the kite can't be finished with them all on. It names
-  one that some answer does without.
-- If taking off a single brace would let you finish, the one that it names will do.
+### Checked as the game runs
 
-**Proved of painting**
-- A painting is accepted just when it's inside the ring, touches no painting or pole, and leaves the
-  kite an answer.
-- An accepted one is added as one step to undo, and changes no pole, brace, spare or other kite.
-- A refused one changes nothing. Its reason is the first that applies: the ring, a painting, a pole,
-  or leaving no answer.
-- If it touches several paintings, the leftmost is named, or the higher on a tie. If it touches
-  several poles, the first in the alphabet is.
-- The game keeps a copy of each kite as it was handed out, and no line changes that copy.
+New kites are drafted at random until one passes a check. It's proved that a kite which passes:
 
-**Proved of asking for a kite**
-- A line that's read as `new` changes no listed kite, braces or undo steps, not even those in play.
-- A choice that's listed goes back to its kite. Any other adds one, which depends on nothing but its
-  weather, points and pattern.
-
-**Proved of arrowheads**
-- Each head is given a character of its own, at most two from its arrow's tip. None is given a letter's,
-  and they never take every × of a snapped pole. Finding the tips, letters and crosses, and drawing them
-  all, is only tested. So is that there's always room, without which the program would stop.
-
-**Checked on every new kite.** Kites are drafted at random until one passes a check. It's proved that
-one which passes:
-- has the weather and number of points that were asked for;
-- has half as many spares as points, rounded down, and a fixed pole at every point, none doubled;
+- has the weather and number of points that were asked for, half as many spares as points (rounded
+  down), and a fixed pole at every point, none doubled;
 - flexes at the start, and has exactly one answer, which uses every spare;
 - has one to three named paintings, of radius 9 or more, which are inside the ring and touch neither
-  each other nor a fixed pole;
-- would have a second answer if all its paint were gone;
+  each other nor a fixed pole, and would have a second answer if they were all gone;
 - has a wrong way to lash the whole bundle that gives every point two poles, or three in a storm.
 
-**Checked as it runs.** If one of these failed, the program would stop.
-- Dividing an equation by its common factor leaves no remainder.
-- Each flex is confirmed before it's used. This check is also proved to pass.
-- A kite's bundle is in order, its fixed poles end at its points, and its first three points aren't
-  in line. The proofs rely on this, and it's checked whenever a kite is made.
+The proofs also rely on a few checks that would stop the program if they failed. A kite's bundle must
+be in order, its fixed poles must end at its points, and its first three points mustn't be in line.
+Dividing an equation by its common factor must leave no remainder. Each flex is confirmed before it's
+used, though that check is proved to pass.
 
-**Only tested**
-- Each of the twelve kites can be braced from its bundle, and its fixed poles are clear of the paint.
-  No fixed pole is listed twice, which matters because the proofs would count the two as one.
-- The formulas for whether a painting is inside the ring, and whether two paintings touch. The proofs
-  of painting and of new kites take both on trust.
-- That your paintings stay on until `undo` or `reset` takes them off, and that a kite keeps its
-  braces when you look at it, or leave it by `kite` or `next`.
-- That `plan` prints the kite as it was handed out, and that `reset` goes back to that.
-- That every allowed choice gives a kite, and soon. A pattern whose first 10,000 drafts all fail gets
-  the frame of pattern 1, which is made in the tests for each weather and size. Not every pattern has
-  been timed, so test/speed.sh has 35 kites of each kind come within the five seconds that one is
-  allowed. It needs the optimized build from `stet test --thorough --scripts`.
-- That patterns differ, that their pictures are readable, and that a later version makes the same
-  kites. These are tried on a sample.
-- Which pattern a bare `new` takes.
-- Reading a command, and carrying out the right one. Runs of play, with `paint` and `reset`, are
-  compared with a simple model.
-- That `flex` goes around every way, or every pole that the kite can't lose.
-- That a hint comes at all. The search is run from every position of all twelve kites, and compared
-  with trying every set of braces. The whole hint is, too, on eight of them. Kites that a player has
-  painted are tried on a sample.
-- That a picture shows every letter, a head for each arrow and a × on a snapped pole, and that each
-  name is either whole or listed. These are tried on crowded pictures that are made at random, and
-  the names are compared with a simple model.
-- Putting verdicts, flexes, hints, plans and lists into words and pictures. The picture is rounded
-  to characters, so its arrows are approximate. The numbers from `exact` aren't.
+### Only tested
+
+- **The twelve kites** can each be braced, and their fixed poles are clear of the paint. None is listed
+  twice, which matters because the proofs would count the two as one.
+- **Two formulas** say whether a painting is inside the ring, and whether two paintings touch. The
+  proofs of painting and of new kites take both on trust.
+- **Commands** are read and carried out as described, and runs of play are compared with a simple
+  model. Braces and paintings stay on when you look at a kite or leave it, `plan` and `reset` use the
+  kite as it was handed out, `flex` goes around every way or weak pole, and a bare `new` takes the
+  right pattern.
+- **A hint always comes.** Its search is compared with trying every set of braces, from every position
+  of the twelve kites, and so is the whole hint on eight of them. Kites that a player has painted are
+  tried on a sample.
+- **Every allowed choice gives a new kite.** A pattern whose first 10,000 drafts fail gets the frame of
+  pattern 1, which the tests make for each weather and size. It's tried on a sample that kites come in
+  time, differ from each other, have readable pictures and stay the same from version to version.
+- **The words and pictures** show what was worked out. Crowded random pictures are checked for every
+  letter, a head near each arrow's tip, a × on a snapped pole, and names that are whole or listed. The
+  program would stop if a head found no room. A picture is rounded to characters, so its arrows are
+  approximate, but the numbers from `exact` aren't.
+
+## Working on the program
+
+These commands run the tests and the proofs. A change has to pass the last two, which take a few
+minutes together.
+
+    stet test                        # the tests, on fewer random inputs
+    stet prove --thorough            # the proofs
+    stet test --thorough --scripts   # the tests in full, and the scripts in test/
+
+The script test/speed.sh gives 35 new kites of each kind the five seconds that one is allowed. It
+needs the optimized build, so don't leave out `--thorough`.
+
+The code is in src/, where each module's tests are beside it, and `stet prove --list-claims` lists its
+claims. The tests in src/play/ type lines as a player would, with a file for each topic. SPEC.md is the
+owner's brief, and NOTES.md has the rules that must always hold, along with the finer ones.
